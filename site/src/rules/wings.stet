@@ -23,6 +23,8 @@ pub spec fn rooms_in(wing: Wing) -> Int {
 
 // Guests leave a corridor nearest room first, and a vacancy leaves no gap.
 pub spec fn sleepers(plan: [Guest?]) -> [Guest] {
+  claim result.size <= plan.size
+
   nearest = plan.first() else return []
   if nearest is some(guest) { [guest] + sleepers(plan[1..]) } else { sleepers(plan[1..]) }
 }
@@ -30,6 +32,7 @@ pub spec fn sleepers(plan: [Guest?]) -> [Guest] {
 // The rule of the whole drill: the order in which a wing's guests leave it.
 pub spec fn leaving(wing: Wing, plan: [Guest?]) -> [Guest] {
   require plan.size == rooms_in(wing)
+  claim result.size <= plan.size
 
   :stairs(first, left, right) = wing else return sleepers(plan)
   from_left = leaving(left, plan[..rooms_in(left)])
