@@ -6,7 +6,7 @@ pub type Queue = List<Guest>
 
 // The rule as it's posted: one guest goes, and then it's the other queue's turn. When a queue has
 // run out, the other continues.
-pub spec fn alternated(first: [Guest], second: [Guest]) -> [Guest] {
+pub spec fn alternated<T: Exact>(first: [T], second: [T]) -> [T] {
   decreases first.size + second.size
   claim result.size == first.size + second.size
 
@@ -23,10 +23,10 @@ pub fn merge(first: [Guest], second: [Guest]) -> Queue {
 }
 
 // Returns the two queues that make `merged`, given how long the one that went first was.
-pub fn unmerge(merged: [Guest], first_size: Int) -> (Queue, Queue) {
+pub fn unmerge<T: Copy + Equal>(merged: [T], first_size: Int) -> (List<T>, List<T>) {
   require 0 <= first_size <= merged.size
   claim result.0.size == first_size
-  claim alternated(result.0, result.1) == merged
+  claim identical(alternated(result.0, result.1), merged)
 
   if first_size == 0 { return ([], merged) }
   (second, rest) = unmerge(merged[1..], merged.size - first_size)

@@ -73,11 +73,11 @@ pub fn Wing.queue(self, plan: [Guest?]) -> Queue {
 }
 
 // Returns the queues on the left and the right of the stairs that `merged` came down.
-pub fn send_back(merged: [Guest], first: Side, left_size: Int) -> (Queue, Queue) {
+pub fn send_back<T: Copy + Equal>(merged: [T], first: Side, left_size: Int) -> (List<T>, List<T>) {
   require 0 <= left_size <= merged.size
   claim result.0.size == left_size
-  claim if first == :left { alternated(result.0, result.1) == merged }
-  claim if first == :right { alternated(result.1, result.0) == merged }
+  claim if first == :left { identical(alternated(result.0, result.1), merged) }
+  claim if first == :right { identical(alternated(result.1, result.0), merged) }
 
   if first == :left { return queues.unmerge(merged, left_size) }
   (right, left) = queues.unmerge(merged, merged.size - left_size)

@@ -1,0 +1,55 @@
+// What the player has penciled in so far. It may well be wrong, but it never has a guest in two
+// rooms, or twice in one queue.
+import ./guests { Guest }
+import ./puzzle { Clues }
+import ./spots { Mark, Spot }
+import ./wings { Plan }
+
+pub type Sheet { pub readonly marks: Map<Spot, Mark> }
+  claim every spot, mark in @marks {
+    every other, other_mark in @marks {
+      if spot != other and spot.shares_row(other) { mark == :nobody or mark != other_mark }
+    }
+  }
+
+pub fn Sheet.new() -> Sheet { Sheet { marks: Map() } }
+
+// A guest who's already somewhere in the same row leaves that spot.
+pub fn Sheet.put(edit self, spot: Spot, mark: Mark) {
+  claim @marks.get(spot) == mark
+  claim every other, kept in old @marks {
+    if other != spot and (kept != mark or not other.shares_row(spot)) { @marks.get(other) == kept }
+  }
+
+  if mark != :nobody {
+    @marks.retain((other, kept) => kept != mark or not other.shares_row(spot))
+  }
+
+  @marks[spot] = mark
+}
+
+pub fn Sheet.rub_out(edit self, spot: Spot) { @marks.retain((other, _) => other != spot) }
+
+// Exchanges what two spots of one row have.
+pub fn Sheet.swap(edit self, from: Spot, to: Spot) {
+  moved: Mark? = @marks.get(from)
+  displaced: Mark? = @marks.get(to)
+  @rub_out(from)
+  @rub_out(to)
+  if moved is some(mark) { @put(to, mark) }
+  if displaced is some(mark) { @put(from, mark) }
+}
+
+// What shows at a spot, whether it's in the clerk's ink or the player's pencil.
+pub fn Sheet.shown(self, clues: Clues, spot: Spot) -> Mark? {
+  if spot.listed(clues) is some(guest) { Mark.guest(guest) } else { @marks.get(spot) }
+}
+
+pub fn Sheet.guest_at(self, clues: Clues, spot: Spot) -> Guest? {
+  if @shown(clues, spot) is some(:guest(guest)) { guest } else { none }
+}
+
+// A room that's been left blank counts as vacant.
+pub fn Sheet.plan(self, clues: Clues) -> Plan {
+  List.filled_by(clues.hotel.rooms.size, room => @guest_at(clues, :room(room)))
+}
