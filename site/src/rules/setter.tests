@@ -1,0 +1,37 @@
+// Tries every guest in every room, and so shares nothing with the search that the setter uses.
+fn count_answers(clues: Clues, edit plan: Plan, waiting: [Guest]) -> Int {
+  guest = waiting.first() else return Int(clues.allow(plan))
+  var total = 0
+  for room in 0..plan.size {
+    if plan[room] is not none { continue }
+    plan[room] = guest
+    total += count_answers(clues, edit plan, waiting[1..])
+    plan[room] = none
+  }
+
+  total
+}
+
+test "trying every plan of a small hotel finds one answer" {
+  clues = set(each(Venue.slippers, Venue.seagull), each(1..=6)).clues
+  var plan: Plan = List.filled(clues.hotel.rooms.size, none)
+  expect count_answers(clues, edit plan, clues.guests) == 1
+}
+
+test "each hotel's puzzles have its vacancies and smudges, and can be solved step by step" {
+  set_time_limit(120s)
+  venue = Venue.all[each(0..Venue.all.size)]
+  made = set(venue, each(1, 2))
+  expect made.solution.count(room => room is none) == venue.vacancies
+  expect made.clues.unlisted().size == venue.smudges
+
+  inquiry = Inquiry(made.clues)
+  usable = List.filled_by(made.clues.statements.size, at => at)
+  expect inquiry.pursue(inquiry.doubt(Map()), usable).spots.is_empty()
+}
+
+test "a night's puzzle is always the same" (night: Int) {
+  expect set(:slippers, night) == set(:slippers, night)
+}
+
+expect set(:seagull, 1).solution != set(:seagull, 2).solution

@@ -1,0 +1,40 @@
+// The hotels on the night clerk's round, from the easiest to the hardest.
+import random
+import ./wings { Wing }
+
+pub table Venue | title: Str         | vacancies: Int | smudges: Int {
+  slippers      | "The Two Slippers" | 1              | 1
+  seagull       | "The Seagull"      | 2              | 2
+  marmalade     | "Hotel Marmalade"  | 2              | 3
+  gables        | "Twin Gables"      | 3              | 3
+  corkscrew     | "The Corkscrew"    | 3              | 3
+  insomnia      | "Grand Insomnia"   | 4              | 4
+}
+
+// The building is the same each night, but its signs are posted afresh.
+pub fn Venue.wing(self, edit rng: random.Rng) -> Wing { with_signs(@building(), edit rng) }
+
+fn Venue.building(self) -> Wing {
+  (two, three, four) = (Wing.corridor(2), Wing.corridor(3), Wing.corridor(4))
+  match self {
+    :slippers => meet(three, three)
+    :seagull => meet(meet(two, three), three)
+    :marmalade => meet(four, meet(three, three))
+    :gables => meet(meet(two, three), meet(three, two))
+    :corkscrew => meet(meet(three, meet(three, three)), three)
+    :insomnia => meet(three, meet(meet(three, meet(two, three)), three))
+  }
+}
+
+fn meet(take left: Wing, take right: Wing) -> Wing { :stairs(:left, left, right) }
+
+fn with_signs(wing: Wing, edit rng: random.Rng) -> Wing {
+  :stairs(_, left, right) = wing else return wing
+  :stairs(
+    if rng.below(2) == 0 { :left } else { :right },
+    with_signs(left, edit rng),
+    with_signs(right, edit rng),
+  )
+}
+
+pub fn Venue.next(self) -> Venue? { Venue.all.get(Int(self) + 1) }
