@@ -1,15 +1,11 @@
-import ./rules/guests { Guest }
-import ./views/figure { Portrait }
+import ./state/game
+import ./views/notebook { Notebook }
+import ./views/stage { Stage }
 
 view Page() {
-  <main class="flow">
-    <h1>"Roll Call in Bathrobes"</h1>
-    <div class="row">
-      for guest in Guest.all {
-        <figure style.width="8rem">
-          <Portrait guest={guest}/><figcaption>{guest.title}</figcaption>
-        </figure>
-      }
-    </div>
+  <main class="game dark venue-{game.night.venue.name}">
+    <header class="masthead"><h1>"Roll Call in Bathrobes"</h1></header>
+    <Stage/>
+    <Notebook/>
   </main>
 }

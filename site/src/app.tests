@@ -1,5 +1,10 @@
 import test_tabs { css, open_tab }
 
-test "each guest has a monogram of their own" with test_tabs {
-  expect open_tab("/").texts(css(".portrait text")).join("") == "ABCDEFGHIJKL"
+with test_tabs
+
+test "the address picks the puzzle, and a bad one gets the first" {
+  expect open_tab("/?hotel=gables&night=12").texts(css("h2")) == ["Twin Gables, night 12"]
+  for address in ["/?hotel=ritz&night=2", "/?hotel=gables&night=0", "/?hotel=gables&night=x"] {
+    expect open_tab(address, browser: address).texts(css("h2")) == ["The Two Slippers, night 1"]
+  }
 }

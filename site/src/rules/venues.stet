@@ -38,3 +38,8 @@ fn with_signs(wing: Wing, edit rng: random.Rng) -> Wing {
 }
 
 pub fn Venue.next(self) -> Venue? { Venue.all.get(Int(self) + 1) }
+
+pub type NightNumber = Int where 1 <= it <= 999_999
+
+// This is all that it takes to name a puzzle.
+pub data Night { venue: Venue, number: NightNumber }

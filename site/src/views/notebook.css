@@ -1,0 +1,39 @@
+.notebook {
+  overflow-y: auto;
+  padding: 1rem 1.25rem;
+  background: var(--paper);
+  color: var(--ink);
+  border-left: 6px solid var(--facade);
+}
+
+h2 { margin: 0; font: 700 1.45rem var(--font-heading); }
+.census { margin-top: 0.15rem; color: var(--faded-ink); }
+.census strong { color: #a8322a; }
+
+h3 {
+  margin: 1rem 0 0.4rem;
+  padding-bottom: 0.25rem;
+  border-bottom: 1px solid #d9c9a6;
+  font: 700 0.72rem var(--font-sans);
+  letter-spacing: 0.1em;
+  text-transform: uppercase;
+  color: var(--faded-ink);
+}
+
+.roll { columns: 3; gap: 0.5rem; margin: 0; padding: 0; list-style: decimal inside; }
+.roll li { position: relative; margin: 0; font: italic 1.05rem/1.5 var(--font-heading); color: #27348b; white-space: nowrap; }
+.roll li::marker { font: 0.8rem var(--font-sans); color: var(--faded-ink); }
+
+.smudge {
+  display: inline-block;
+  width: 2.8rem;
+  height: 0.65rem;
+  border-radius: 60% 30% 50% 40%;
+  background: linear-gradient(90deg, #27348b, #27348b22);
+  filter: blur(1.5px);
+  rotate: -4deg;
+}
+
+.statements { display: grid; gap: 2px; margin: 0 -0.5rem; padding: 0; }
+.statements li { display: flex; align-items: center; gap: 0.6rem; margin: 0; padding: 0.3rem 0.5rem; border-radius: 0.5rem; }
+.statements p { flex: 1; margin: 0; line-height: 1.3; }

@@ -1,0 +1,43 @@
+// The night clerk's notebook, which has all the clues.
+import ../rules/statements { Statement }
+import ../state/game
+import ./figure { Face }
+
+pub view Notebook() {
+  clues = game.clues
+
+  <aside class="notebook light" aria-label="The night clerk's notebook">
+    <header>
+      <h2>"{game.night.venue.title}, night {game.night.number}"</h2>
+      <p class="census">
+        "{clues.hotel.rooms.size} rooms, {clues.guests.size} guests, "
+        <strong>{clues.vacancy_count().with_noun("vacancy", "vacancies")}</strong>
+      </p>
+    </header>
+    <h3>"Who came out when"</h3>
+    <ol class="roll">
+      for place, listed in clues.roll key place {
+        <li>
+          if listed is some(guest) {
+            {guest.title}
+          } else {
+            <span class="smudge"><span class="sr-only">"Smudged"</span></span>
+          }
+        </li>
+      }
+    </ol>
+    <h3>"What they remember"</h3>
+    <ul class="statements">
+      for statement in clues.statements key (game.night, statement) {
+        <Testimony statement={statement}/>
+      }
+    </ul>
+  </aside>
+}
+
+view Testimony(statement: Statement) {
+  <li>
+    <Face guest={statement.speaker}/>
+    <p><b>"{statement.speaker.title}: "</b>{statement.words(game.clues.hotel)}</p>
+  </li>
+}

@@ -1,0 +1,18 @@
+.stage {
+  container-type: size;
+  display: grid;
+  place-items: end center;
+  overflow: clip;
+  background: linear-gradient(#100f2e, #2a2562 70%, #463072);
+}
+
+/* A unit is one step of the drawing's coordinates, at the largest scale that fits. */
+.scene {
+  --unit: min(100cqw / var(--across), 100cqh / var(--down), 1.7px);
+  position: relative;
+  width: calc(var(--across) * var(--unit));
+  height: calc(var(--down) * var(--unit));
+  user-select: none;
+}
+
+.layer { position: absolute; inset: 0; width: 100%; height: 100%; overflow: visible; pointer-events: none; }

@@ -1,0 +1,21 @@
+// The picture of the hotel.
+import ../state/game
+import ./building { Building }
+import ./scenery { Scenery }
+
+pub view Stage() {
+  frame = game.frame
+
+  <section class="stage" id="stage" aria-label="The hotel">
+    <div class="scene" id="scene" style.--across={frame.width} style.--down={frame.height}>
+      <svg
+        class="layer"
+        viewBox="{frame.left} {frame.top} {frame.width} {frame.height}"
+        aria-hidden="true"
+      >
+        <Scenery frame={frame}/>
+        <Building/>
+      </svg>
+    </div>
+  </section>
+}
