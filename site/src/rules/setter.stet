@@ -1,6 +1,6 @@
 // Sets each night's puzzle. Nothing here has to be trusted, since `Puzzle.of` checks the result.
 import random
-import ./deduction { Inquiry }
+import ./deduction { Doubt, Inquiry }
 import ./guests { Guest }
 import ./hotel { Drill, Hotel }
 import ./puzzle { Clues, Puzzle }
@@ -37,26 +37,36 @@ fn smudged(order: [Guest], count: Int, edit rng: random.Rng) -> Roll {
   order.map(guest => if hidden.has(guest) { none } else { some(guest) })
 }
 
-// Hears statements until the puzzle can be solved step by step, and drops those that weren't
-// needed.
+// Hears statements until the puzzle can be solved step by step, and then drops those that weren't
+// needed. The first few are about the landings. They stay, as a foothold in each scratch queue.
 fn interview(clues: Clues, offered: [Statement]) -> List<Statement>? {
   var inquiry = Inquiry(clues)
   start = inquiry.doubt(Map())
-  var doubt = copy start, kept = List<Int>()
+  footholds = clues.hotel.street()
+  for landing in 0..footholds {
+    inquiry.hear(try freshest(inquiry, offered.filter(it => it.landing() == landing), start))
+  }
+
+  var kept = List.filled_by(footholds, at => at)
+  var doubt = inquiry.pursue(start, kept)
   while doubt.stories.size > 1 {
-    heard = inquiry.clues.statements
-    fresh = offered.filter(it => not heard.has(it)).sorted_by(it => staleness(it, heard))
-    inquiry.hear(try fresh.first_where(it => inquiry.is_news(it, doubt)))
+    inquiry.hear(try freshest(inquiry, offered, doubt))
     kept.push(kept.size)
     doubt = inquiry.pursue(doubt, kept)
   }
 
-  for spare in reverse 0..kept.size {
+  for spare in reverse footholds..kept.size {
     others = kept.filter(it => it != spare)
     if inquiry.pursue(start, others).stories.size == 1 { kept = others }
   }
 
   kept.map(at => inquiry.clues.statements[at])
+}
+
+fn freshest(inquiry: Inquiry, offered: [Statement], doubt: Doubt) -> Statement? {
+  heard = inquiry.clues.statements
+  unheard = offered.filter(it => not heard.has(it)).sorted_by(it => staleness(it, heard))
+  unheard.first_where(it => inquiry.is_news(it, doubt))
 }
 
 // It's livelier to hear from a new guest, and about something new.

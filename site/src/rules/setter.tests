@@ -24,6 +24,9 @@ test "each hotel's puzzles have its vacancies and smudges, and can be solved ste
   made = set(venue, each(1, 2))
   expect made.solution.count(room => room is none) == venue.vacancies
   expect made.clues.unlisted().size == venue.smudges
+  for landing in 0..made.clues.hotel.street() {
+    expect made.clues.statements.any(statement => statement.landing() == landing)
+  }
 
   inquiry = Inquiry(made.clues)
   usable = List.filled_by(made.clues.statements.size, at => at)

@@ -61,21 +61,27 @@ fn places_ahead(queue: [Guest], guest: Guest, other: Guest) -> Int? {
   (try queue.find(other)) - (try queue.find(guest))
 }
 
+// The fact comes first. What follows is only chatter, and differs from one guest to the next.
 pub fn Statement.words(self, hotel: Hotel) -> Text {
-  match @memory {
+  remarks = chatter(@memory)
+  fact = @memory.words(hotel)
+  if remarks.is_empty() { fact } else { "{fact} {remarks[Int(@speaker) % remarks.size]}" }
+}
+
+fn Memory.words(self, hotel: Hotel) -> Text {
+  match self {
     :on_floor(floor) => "I was fast asleep on the {floor_names[floor]} floor."
-    :odd_number => "My room number was odd. So was the wallpaper."
-    :even_number => "My room number was even. I always insist."
-    :nearest_room => "Mine was the door nearest the stairs. Such a draft."
-    :farthest_room => "I had the room at the very far end of my corridor."
-    :beside_vacancy => "A room next door to mine was vacant. Bliss."
+    :odd_number => "My room number was odd."
+    :even_number => "My room number was even."
+    :nearest_room => "On my corridor, my door was nearest the stairs."
+    :farthest_room => "My room was at the very far end of my corridor."
+    :beside_vacancy => "A room next door to mine was vacant."
     :vacancies_in_corridor(0) => "Every room on my corridor was taken."
-    :vacancies_in_corridor(1) => "Exactly one room on my corridor was vacant."
-    :vacancies_in_corridor(count) =>
-      "Exactly {number_names[count]} rooms on my corridor were vacant."
-    :next_door_to(other) => "{other.title} was right next door. I heard every snore."
-    :same_corridor_as(other) => "{other.title} was on my corridor, and took all the towels."
-    :higher_than(other) => "I was on a higher floor than {other.title}. Naturally."
+    :vacancies_in_corridor(1) => "My corridor had exactly one vacancy."
+    :vacancies_in_corridor(count) => "My corridor had exactly {number_names[count]} vacancies."
+    :next_door_to(other) => "{other.title} was right next door."
+    :same_corridor_as(other) => "{other.title} was on my corridor."
+    :higher_than(other) => "I was on a higher floor than {other.title}."
     :out_before(other) => "I reached the street sometime before {other.title}."
     :right_behind(other, landing) =>
       "I was right behind {other.title} on the {hotel.landing_name(landing)}."
@@ -83,6 +89,25 @@ pub fn Statement.words(self, hotel: Hotel) -> Text {
     :queue_of(1, landing) => "I had the {hotel.landing_name(landing)} all to myself."
     :queue_of(size, landing) =>
       "Counting me, {number_names[size]} of us queued on the {hotel.landing_name(landing)}."
+  }
+}
+
+table chatter(memory: Memory) -> List<Text> {
+  :odd_number          => ["So was the wallpaper.", "It suited me.", "My astrologer insists."]
+  :even_number         => ["Unlike the mattress.", "I like things tidy.", "Unlike the floor."]
+  :nearest_room        => ["Such a draft.", "Clomp, clomp, all night."]
+  :farthest_room       => ["Quite a hike.", "My cocoa came cold."]
+  :beside_vacancy      => ["Bliss.", "So who was knocking?", "I practiced my oboe."]
+  :next_door_to(_)     => ["I heard every snore.", "Gargling.", "Such thin walls."]
+  :same_corridor_as(_) => ["Hence no towels.", "We nodded."]
+  :higher_than(_)      => ["Naturally.", "Not that it's a contest."]
+  else                 => []
+}
+
+pub fn Statement.landing(self) -> Int? {
+  match @memory {
+    :right_behind(_, landing) | :last_on(landing) | :queue_of(_, landing) => landing
+    else => none
   }
 }
 

@@ -44,7 +44,7 @@ fn said(memory: Memory) -> Text { Statement { speaker: :ada, memory }.words(samp
 test "the words name the right floor, number, guest and landing" {
   expect said(:on_floor(2)) == "I was fast asleep on the second floor."
   expect said(:odd_number).contains("was odd") and said(:even_number).contains("was even")
-  expect said(:vacancies_in_corridor(2)) == "Exactly two rooms on my corridor were vacant."
+  expect said(:vacancies_in_corridor(2)) == "My corridor had exactly two vacancies."
   expect said(:right_behind(:dev, 0)) == "I was right behind Dev on the Rose Landing."
   expect said(:queue_of(4, 0)) == "Counting me, four of us queued on the Rose Landing."
 }
