@@ -38,3 +38,17 @@ body { background: var(--night); }
 .notebook { grid-area: notebook; }
 
 .face { flex: none; width: 2.5rem; height: 2.5rem; border-radius: 50%; }
+
+.desk {
+  grid-area: desk;
+  display: flex;
+  align-items: center;
+  gap: 0.5rem 0.75rem;
+  min-height: 4.5rem;
+  padding: 0.5rem 1rem;
+  background: var(--night);
+  outline: none;
+}
+
+.desk p { flex: 1; margin: 0; line-height: 1.3; color: var(--paper); }
+.desk .row { --gap: 0.4rem; flex-wrap: nowrap; }

@@ -1,4 +1,6 @@
+import widgets/tooltips
 import ./state/game
+import ./views/desk { Desk }
 import ./views/notebook { Notebook }
 import ./views/stage { Stage }
 
@@ -6,6 +8,8 @@ view Page() {
   <main class="game dark venue-{game.night.venue.name}">
     <header class="masthead"><h1>"Roll Call in Bathrobes"</h1></header>
     <Stage/>
+    <Desk/>
     <Notebook/>
+    <tooltips.Tooltips/>
   </main>
 }

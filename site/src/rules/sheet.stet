@@ -53,3 +53,8 @@ pub fn Sheet.guest_at(self, clues: Clues, spot: Spot) -> Guest? {
 pub fn Sheet.plan(self, clues: Clues) -> Plan {
   List.filled_by(clues.hotel.rooms.size, room => @guest_at(clues, :room(room)))
 }
+
+// Where a guest has been penciled in, in the same row as `beside`.
+pub fn Sheet.find(self, guest: Guest, beside: Spot) -> Spot? {
+  @marks.keys().first_where(spot => spot.shares_row(beside) and @marks[spot] == :guest(guest))
+}

@@ -1,5 +1,6 @@
 // The picture of the hotel.
 import ../state/game
+import ./board { Board }
 import ./building { Building }
 import ./scenery { Scenery }
 
@@ -16,6 +17,7 @@ pub view Stage() {
         <Scenery frame={frame}/>
         <Building/>
       </svg>
+      <Board/>
     </div>
   </section>
 }

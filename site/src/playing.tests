@@ -1,0 +1,37 @@
+// Steps that the page tests share.
+import test_tabs { BrowserTab, css }
+
+// Most tests play this night, which was solved by hand.
+//
+//   201 Dev, 202 Hana   [right goes first]   203 vacant, 204 Edith, 205 vacant
+//   Rose Landing: Edith, Hana, Dev   [left goes first]   101 Kofi, 102 Ada, 103 Basil
+//   Street: Edith, Kofi, Hana (smudged), Ada, Dev, Basil (smudged)
+pub const seagull = "/?hotel=seagull&night=1"
+
+pub fn spot(title: Str) -> Text { css("[data-spot='{title}']") }
+
+// What the page says is at each of these spots.
+pub fn marks(tab: BrowserTab, row: Str, numbers: [Int]) -> Text {
+  numbers
+    .map(number => tab.name_of(spot("{row} {number}")).replace("{row} {number}: ", ""))
+    .join(" ")
+}
+
+pub fn rooms(tab: BrowserTab) -> Text {
+  marks(tab, "Room", [201, 202, 203, 204, 205, 101, 102, 103])
+}
+
+pub fn status(tab: BrowserTab) -> Text { tab.texts(css(".desk [role=status]")).join("") }
+
+table outside(name: Str) -> Text {
+  "Edith" => spot("Street 1")
+  "Kofi"  => spot("Street 2")
+  "Ada"   => spot("Street 4")
+  "Dev"   => spot("Street 5")
+  else    => "Unlisted: {name}"
+}
+
+pub fn place(tab: BrowserTab, name: Str, title: Str) {
+  tab.click(outside(name))
+  tab.click(spot(title))
+}

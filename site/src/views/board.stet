@@ -1,0 +1,92 @@
+// The rooms, the scratch queues and the guests outside, as buttons over the drawing.
+import ../rules/guests { Guest }
+import ../rules/spots { Mark, Spot }
+import ../scene/layout { road_y }
+import ../state/game
+import ../state/hand { Held }
+import ./figure { Figure }
+import ./fittings { Door, Outline }
+import ./overlay { Overlay }
+
+pub view Board() {
+  live in_reading_order = game.scene.spots.keys()
+    .sorted_by(spot => (game.scene.spots[spot].top, game.scene.spots[spot].left))
+
+  for spot in @in_reading_order key spot { <SpotButton spot={spot}/> }
+
+  unlisted = game.clues.unlisted()
+
+  for place, guest in unlisted key guest {
+    <Overlay area={game.scene.outside(place, unlisted.size, road_y)}>
+      if place == 0 { <p class="road-note">"Smudged off the list:"</p> }
+      <UnlistedButton guest={guest}/>
+    </Overlay>
+  }
+}
+
+view SpotButton(spot: Spot) {
+  live mark = game.sheet.shown(game.clues, spot)
+  live guest: Guest? = if @mark is some(:guest(occupant)) { occupant } else { none }
+  live is_outside = spot.is_in_street(game.clues)
+
+  area = game.scene.spots[spot]
+
+  <Overlay area={area}>
+    <button
+      class="plain spot"
+      class.outside={@is_outside}
+      class.penciled={@is_outside and spot.listed(game.clues) is none}
+      class.traced={@guest is not none and hand.held?.guest == @guest}
+      data-spot={spot.title(game.clues)}
+      aria-label="{spot.title(game.clues)}: {describe(spot, @mark)}"
+      aria-pressed={hand.held?.from == spot}
+      on.click={hand.press(spot)}
+    >
+      <svg viewBox="{-area.width / 2} {-area.height} {area.width} {area.height}" aria-hidden="true">
+        match spot {
+          :room(room) => <Door number={game.clues.hotel.rooms[room].number} mark={@mark}/>
+          :queue(_, place) => <Outline
+            label={if @is_outside { "?" } else { "{place + 1}" }}
+            mark={@mark}
+          />
+        }
+        if @guest is some(guest) {
+          <g class="occupant" key={guest}><Figure guest={guest}/></g>
+        }
+      </svg>
+      if @is_outside and spot is :queue(_, place) {
+        <span class="caption"><b>"{place + 1}"</b>" {@guest?.title else ""}"</span>
+        if @guest is some(guest) { <KeyTag guest={guest}/> }
+      }
+    </button>
+  </Overlay>
+}
+
+table describe(spot: Spot, mark: Mark?) -> Text {
+  _        | none                => "blank"
+  _        | some(:guest(guest)) => guest.title
+  :room(_) | some(:nobody)       => "vacant"
+  _        | some(:nobody)       => "nobody"
+}
+
+view UnlistedButton(guest: Guest) {
+  <button
+    class="plain spot outside"
+    class.traced={hand.held?.guest == guest}
+    class.accounted={game.sheet.find(guest, :queue(game.clues.hotel.street(), 0)) is not none}
+    aria-label="Unlisted: {guest.title}"
+    aria-pressed={hand.held == Held { guest, from: none }}
+    on.click={hand.press_unlisted(guest)}
+  >
+    <svg viewBox="-31 -68 62 68" aria-hidden="true"><Figure guest={guest}/></svg>
+    <span class="caption">{guest.title}</span>
+    <KeyTag guest={guest}/>
+  </button>
+}
+
+// Shows at a glance who has been given a room.
+view KeyTag(guest: Guest) {
+  if game.sheet.find(guest, :room(0)) is some(:room(room)) {
+    <span class="key-tag">"{game.clues.hotel.rooms[room].number}"</span>
+  }
+}

@@ -1,0 +1,72 @@
+import test_tabs { css, open_tab }
+import ../playing { marks, place, rooms, seagull, spot, status }
+
+with test_tabs
+
+test "the street and the notebook show the same list" {
+  tab = open_tab(seagull)
+  expect marks(tab, "Street", [1, 2, 3, 4, 5, 6]) == "Edith Kofi blank Ada Dev blank"
+  expect tab.texts(css(".roll li")) == ["Edith", "Kofi", "Smudged", "Ada", "Dev", "Smudged"]
+  expect tab.texts(css(".census")) == ["8 rooms, 6 guests, 2 vacancies"]
+  expect tab.is_visible("Unlisted: Hana") and tab.is_visible("Unlisted: Basil")
+}
+
+test "a guest is copied up to a landing and a room, and moves if given another room" {
+  tab = open_tab(seagull)
+  place(tab, "Edith", "Rose Landing 1")
+  tab.click(spot("Rose Landing 1"))
+  tab.click(spot("Room 203"))
+  place(tab, "Edith", "Room 204")
+  expect rooms(tab) == "blank blank blank Edith blank blank blank blank"
+  expect marks(tab, "Rose Landing", [1, 2]) == "Edith blank"
+  expect tab.texts(css(".key-tag")) == ["204"]
+  expect status(tab) == "5 guests still need a room."
+}
+
+test "two guests swap rooms, and one is rubbed out" {
+  tab = open_tab(seagull)
+  place(tab, "Dev", "Room 202")
+  place(tab, "Hana", "Room 201")
+  tab.click(spot("Room 202"))
+  tab.click(spot("Room 201"))
+  expect marks(tab, "Room", [201, 202]) == "Dev Hana"
+  tab.click(spot("Room 202"))
+  tab.click("Rub out")
+  expect marks(tab, "Room", [201, 202]) == "Dev blank"
+}
+
+test "an empty hand marks a vacancy, and a second press takes the mark off" {
+  tab = open_tab(seagull)
+  tab.double_click(spot("Street 1"))
+  tab.click(spot("Room 203"))
+  tab.click(spot("Rose Landing 5"))
+  expect marks(tab, "Room", [203]) == "vacant" and marks(tab, "Rose Landing", [5]) == "nobody"
+  tab.click(spot("Room 203"))
+  expect marks(tab, "Room", [203]) == "blank"
+}
+
+test "only an unlisted guest can fill a smudge, and the ink can't be changed" {
+  tab = open_tab(seagull)
+  place(tab, "Ada", "Street 3")
+  expect status(tab) == "The clerk's list doesn't allow Ada there."
+  tab.click(spot("Street 3"))
+  expect status(tab).starts_with("Somebody stood there.")
+  place(tab, "Hana", "Street 3")
+  place(tab, "Basil", "Street 1")
+  expect status(tab).starts_with("Where was Edith?") and not tab.is_visible("Rub out")
+  expect marks(tab, "Street", [1, 2, 3, 4, 5, 6]) == "Edith Kofi Hana Ada Dev blank"
+}
+
+test "rubbing out everything can be undone" {
+  tab = open_tab(seagull)
+  expect tab.is_disabled("Undo") and tab.is_disabled("Rub out everything")
+  place(tab, "Dev", "Room 201")
+  place(tab, "Hana", "Room 202")
+  tab.click("Rub out everything")
+  expect marks(tab, "Room", [201, 202]) == "blank blank"
+  tab.click("Undo")
+  tab.click("Undo")
+  expect marks(tab, "Room", [201, 202]) == "Dev blank"
+  tab.click("Redo")
+  expect marks(tab, "Room", [201, 202]) == "Dev Hana"
+}
