@@ -131,3 +131,21 @@ fn Area.overlaps(self, other: Area) -> Bool {
     and @top < other.bottom()
     and other.top < @bottom()
 }
+
+// The nearest spot in a direction, where one of `across` and `down` is 1 or -1, and the other is 0.
+pub fn Layout.neighbor(self, spot: Spot, across: Int, down: Int) -> Spot? {
+  here = @spots[spot]
+  ahead = @spots.keys().filter(other => {
+    (x, y) = here.offset_to(@spots[other])
+    if down == 0 { y == 0 and x * across > 0 } else { y * down > 0 }
+  })
+
+  ahead.min_by(other => {
+    (x, y) = here.offset_to(@spots[other])
+    (y.abs(), x.abs())
+  })
+}
+
+fn Area.offset_to(self, other: Area) -> (Int, Int) {
+  (other.center() - @center(), other.bottom() - @bottom())
+}

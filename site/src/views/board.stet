@@ -4,6 +4,7 @@ import ../rules/spots { Mark, Spot }
 import ../scene/layout { road_y }
 import ../state/game
 import ../state/hand { Held }
+import ../state/keys
 import ./figure { Figure }
 import ./fittings { Door, Outline }
 import ./overlay { Overlay }
@@ -41,6 +42,7 @@ view SpotButton(spot: Spot) {
       aria-label="{spot.title(game.clues)}: {describe(spot, @mark)}"
       aria-pressed={hand.held?.from == spot}
       on.click={hand.press(spot)}
+      on.keydown={keys.press_on(spot, event)}
     >
       <svg viewBox="{-area.width / 2} {-area.height} {area.width} {area.height}" aria-hidden="true">
         match spot {

@@ -1,0 +1,50 @@
+// Playing by the keyboard.
+import widgets/shortcuts
+import ../rules/spots { Spot }
+import ./game
+import ./hand
+
+pub type Shortcut = undo | redo | let_go
+
+pub const commands: List<shortcuts.Command<Shortcut>> = [
+  shortcuts.Command { id: :undo, label: "Undo", keys: "mod+z" },
+  shortcuts.Command { id: :redo, label: "Redo", keys: "mod+shift+z" },
+  shortcuts.Command { id: :let_go, label: "Never mind", keys: "escape" },
+]
+
+var listener = shortcuts.Listener()
+
+pub fn press_anywhere(event: KeyEvent) {
+  shortcut = @listener.press(event, commands) else return
+  hand.let_go()
+  match shortcut {
+    :undo => game.undo_change()
+    :redo => game.redo_change()
+    :let_go => {}
+  }
+}
+
+pub fn press_on(spot: Spot, event: KeyEvent) {
+  if event.ctrl or event.meta or event.alt { return }
+  match event.key {
+    "ArrowLeft" => move_focus(spot, -1, 0)
+    "ArrowRight" => move_focus(spot, 1, 0)
+    "ArrowUp" => move_focus(spot, 0, -1)
+    "ArrowDown" => move_focus(spot, 0, 1)
+    "Backspace" | "Delete" => hand.rub_out(spot)
+    "x" | "X" => hand.toggle_nobody(spot)
+    else => {
+      guest =
+        game.clues.guests.first_where(it => it.initial() == event.key.upper_ascii()) else return
+      hand.pick_up(guest, none)
+      hand.put_down(spot)
+    }
+  }
+
+  event.prevent_default()
+}
+
+fn move_focus(from: Spot, across: Int, down: Int) {
+  to = game.scene.neighbor(from, across, down) else return
+  Window.focus_match("[data-spot='{to.title(game.clues)}']", 0)
+}
