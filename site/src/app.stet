@@ -1,6 +1,7 @@
 import widgets/tooltips
 import ./state/game
 import ./state/keys
+import ./views/carrying { CarriedGuest }
 import ./views/desk { Desk }
 import ./views/notebook { Notebook }
 import ./views/stage { Stage }
@@ -11,6 +12,7 @@ view Page() {
     <Stage/>
     <Desk/>
     <Notebook/>
+    <CarriedGuest/>
     <tooltips.Tooltips/>
   </main>
 }

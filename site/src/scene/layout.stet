@@ -149,3 +149,8 @@ pub fn Layout.neighbor(self, spot: Spot, across: Int, down: Int) -> Spot? {
 fn Area.offset_to(self, other: Area) -> (Int, Int) {
   (other.center() - @center(), other.bottom() - @bottom())
 }
+
+pub fn Layout.spot_at(self, x: Int, y: Int) -> Spot? {
+  point = Area { left: x, top: y, width: 1, height: 1 }
+  @spots.keys().first_where(spot => @spots[spot].overlaps(point))
+}

@@ -5,6 +5,7 @@ import ../scene/layout { road_y }
 import ../state/game
 import ../state/hand { Held }
 import ../state/keys
+import ./carrying
 import ./figure { Figure }
 import ./fittings { Door, Outline }
 import ./overlay { Overlay }
@@ -42,6 +43,9 @@ view SpotButton(spot: Spot) {
       aria-label="{spot.title(game.clues)}: {describe(spot, @mark)}"
       aria-pressed={hand.held?.from == spot}
       on.click={hand.press(spot)}
+      on.pointerdown={
+        if @guest is some(guest) { carrying.begin(Held { guest, from: spot }, event) }
+      }
       on.keydown={keys.press_on(spot, event)}
     >
       <svg viewBox="{-area.width / 2} {-area.height} {area.width} {area.height}" aria-hidden="true">
@@ -79,6 +83,7 @@ view UnlistedButton(guest: Guest) {
     aria-label="Unlisted: {guest.title}"
     aria-pressed={hand.held == Held { guest, from: none }}
     on.click={hand.press_unlisted(guest)}
+    on.pointerdown={carrying.begin(Held { guest, from: none }, event)}
   >
     <svg viewBox="-31 -68 62 68" aria-hidden="true"><Figure guest={guest}/></svg>
     <span class="caption">{guest.title}</span>

@@ -2,12 +2,18 @@
 import ../state/game
 import ./board { Board }
 import ./building { Building }
+import ./carrying
 import ./scenery { Scenery }
 
 pub view Stage() {
   frame = game.frame
 
-  <section class="stage" id="stage" aria-label="The hotel">
+  <section
+    class="stage"
+    id="stage"
+    aria-label="The hotel"
+    on.touchmove={if carrying.is_carrying { event.prevent_default() }}
+  >
     <div class="scene" id="scene" style.--across={frame.width} style.--down={frame.height}>
       <svg
         class="layer"
