@@ -52,3 +52,9 @@ body { background: var(--night); }
 
 .desk p { flex: 1; margin: 0; line-height: 1.3; color: var(--paper); }
 .desk .row { --gap: 0.4rem; flex-wrap: nowrap; }
+
+dialog.paper { width: min(42rem, 100vw - 1.5rem); max-width: none; background: var(--paper); color: var(--ink); }
+dialog.paper h2 { font: 700 1.5rem var(--font-heading); }
+dialog::backdrop { background: #100f2e66; backdrop-filter: none; }
+
+.game button.primary { background: var(--gold); border-color: #0002; color: var(--ink); font-weight: 700; }

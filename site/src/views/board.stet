@@ -9,12 +9,15 @@ import ./carrying
 import ./figure { Figure }
 import ./fittings { Door, Outline }
 import ./overlay { Overlay }
+import ./sending_up { StairsButton }
 
 pub view Board() {
   live in_reading_order = game.scene.spots.keys()
     .sorted_by(spot => (game.scene.spots[spot].top, game.scene.spots[spot].left))
 
   for spot in @in_reading_order key spot { <SpotButton spot={spot}/> }
+
+  for landing in 0..game.clues.hotel.landings.size { <StairsButton landing={landing}/> }
 
   unlisted = game.clues.unlisted()
 

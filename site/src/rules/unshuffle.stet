@@ -1,0 +1,44 @@
+// Does the clerical part of working backward. The player decides how many of a queue came from the
+// left, and this deals them back up the stairs.
+import ./guests { Guest }
+import ./hotel { Source }
+import ./puzzle { Clues }
+import ./sheet { Sheet }
+import ./spots
+import ./wings
+
+// The queue as it's penciled in. A blank is someone unknown, and a crossed place is left out.
+pub fn line(clues: Clues, work: Sheet, landing: Int) -> List<Guest?> {
+  places = spots.along(clues, :landing(landing)).filter(spot => work.marks.get(spot) != :nobody)
+  places.map(spot => work.guest_at(clues, spot))
+}
+
+// How many of `size` guests could have come from the left, given the space on each side.
+pub fn left_sizes(clues: Clues, landing: Int, size: Int) -> List<Int> {
+  stairs = clues.hotel.landings[landing]
+  fewest = max(0, size - spots.along(clues, stairs.right).size)
+  most = min(size, spots.along(clues, stairs.left).size)
+  List.filled_by(most - fewest + 1, more => fewest + more)
+}
+
+pub fn send_up(clues: Clues, edit work: Sheet, landing: Int, left_size: Int) {
+  stairs = clues.hotel.landings[landing]
+  (left, right) = wings.send_back(line(clues, work, landing), stairs.first, left_size)
+  fill(clues, edit work, stairs.left, left)
+  fill(clues, edit work, stairs.right, right)
+}
+
+// A corridor keeps the player's vacancies, as long as they leave enough rooms.
+fn fill(clues: Clues, edit work: Sheet, source: Source, queue: [Guest?]) {
+  places = spots.along(clues, source)
+  uncrossed = places.filter(spot => work.marks.get(spot) != :nobody)
+  usable = if source is :corridor(_) and uncrossed.size >= queue.size { uncrossed } else { places }
+  for at, spot in usable {
+    work.rub_out(spot)
+    if at < queue.size {
+      if queue[at] is some(guest) { work.put(spot, :guest(guest)) }
+    } else if source is :landing(_) {
+      work.put(spot, :nobody)
+    }
+  }
+}

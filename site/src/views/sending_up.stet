@@ -1,0 +1,80 @@
+// Each flight of stairs is a button, which offers to deal the queue below it back to its two sides.
+import icons { Icon }
+import widgets/dialog
+import ../rules/unshuffle
+import ../rules/wings { Side }
+import ../state/game
+import ../state/hand
+import ./diagram { MergeDiagram }
+import ./overlay { Overlay }
+
+pub view StairsButton(landing: Int) {
+  var is_open = false
+
+  title = "Send the {game.clues.hotel.landing_name(landing)} queue back up"
+
+  <Overlay area={game.scene.stairheads[landing]}>
+    <button
+      class="plain stairs"
+      aria-label={title}
+      data-tip={title}
+      on.click={
+        hand.let_go()
+        @is_open = true
+      }
+    >
+      <Icon name={icons.split}/>
+    </button>
+  </Overlay>
+  if @is_open {
+    <dialog.Dialog
+      class="paper light"
+      aria-label="Send a queue back up"
+      on.close={@is_open = false}
+    >
+      <h2>{title}</h2>
+      <Splitter landing={landing} on.close={@is_open = false}/>
+    </dialog.Dialog>
+  }
+}
+
+view Splitter(landing: Int, on.close) {
+  var choice: Int? = none
+  live line = unshuffle.line(game.clues, game.sheet, landing)
+  live sizes = unshuffle.left_sizes(game.clues, landing, @line.size)
+  live left_size = @sizes.first_where(size => size == @choice) else @sizes[@sizes.size / 2]
+
+  fn pencil_in() {
+    (clues, size) = (game.clues, @left_size)
+    game.change(sheet => unshuffle.send_up(clues, edit sheet, landing, size))
+    on.close()
+  }
+
+  <p>"How many came from each side? That depends on where the vacancies were."</p>
+  <div class="splits" role="group" aria-label="How many came from each side">
+    for size in @sizes {
+      <button
+        class.primary={size == @left_size}
+        aria-pressed={size == @left_size}
+        on.click={@choice = size}
+      >
+        "{size} left, {@line.size - size} right"
+      </button>
+    }
+  </div>
+  <MergeDiagram
+    line={@line}
+    first={game.clues.hotel.landings[landing].first}
+    left_size={@left_size}
+  />
+  <p class="muted">
+    if landing != game.clues.hotel.street() and @line.has(none) {
+      "A blank place counts as someone unknown. If this queue was shorter, cross out its last places first. "
+    }
+    "In a corridor, guests take the nearest rooms that you haven't marked vacant."
+  </p>
+  <footer class="row">
+    <button class="end" on.click={on.close()}>"Cancel"</button>
+    <button class="primary" on.click={pencil_in()}>"Pencil it in"</button>
+  </footer>
+}
