@@ -6,7 +6,7 @@ import ../rules/spots { Spot }
 pub const floor_height = 100
 pub const stairs_width = 64
 const room_width = 72
-const place_width = 44
+pub const place_width = 44
 const street_place_width = 62
 const figure_height = 68
 const slab_height = 8
