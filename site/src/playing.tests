@@ -35,3 +35,17 @@ pub fn place(tab: BrowserTab, name: Str, title: Str) {
   tab.click(outside(name))
   tab.click(spot(title))
 }
+
+// Gives the guests these rooms, in the order Dev, Hana, Edith, Kofi, Ada and Basil.
+pub fn house(tab: BrowserTab, numbers: [Int]) {
+  for at, initial in ["d", "h", "e", "k", "a", "b"] {
+    tab.press_in(spot("Room {numbers[at]}"), initial)
+  }
+}
+
+pub const true_rooms = [201, 202, 204, 101, 102, 103]
+
+pub fn run_drill(tab: BrowserTab) {
+  tab.click("Sound the alarm")
+  tab.click("Skip to the end")
+}

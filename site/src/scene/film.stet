@@ -6,7 +6,7 @@ import ../rules/wings { Side }
 import ./layout { Area, Layout, floor_height, place_width }
 
 const gathering_time = 700
-const turn_time = 520
+pub const turn_time = 520
 const step_time = 280
 const stairs_time = 480
 const time_to_walk_a_unit = 2

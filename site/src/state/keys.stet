@@ -3,6 +3,7 @@ import widgets/shortcuts
 import ../rules/spots { Spot }
 import ./game
 import ./hand
+import ./replay
 
 pub type Shortcut = undo | redo | let_go
 
@@ -16,6 +17,11 @@ var listener = shortcuts.Listener()
 
 pub fn press_anywhere(event: KeyEvent) {
   shortcut = @listener.press(event, commands) else return
+  if replay.showing is not none {
+    if shortcut == :let_go { replay.close() }
+    return
+  }
+
   hand.let_go()
   match shortcut {
     :undo => game.undo_change()

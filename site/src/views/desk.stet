@@ -2,11 +2,19 @@
 import icons { Icon }
 import ../state/game
 import ../state/hand { Held }
+import ../state/replay
 import ./figure { Face }
+import ./replay_controls { ReplayControls }
 
 pub view Desk() {
   <footer class="desk" tabindex="-1">
-    if hand.held is some(held) { <Holding held={held}/> } else { <Working/> }
+    if replay.showing is some(shown) {
+      <ReplayControls shown={shown}/>
+    } else if hand.held is some(held) {
+      <Holding held={held}/>
+    } else {
+      <Working/>
+    }
   </footer>
 }
 
@@ -51,6 +59,9 @@ view Working() {
     >
       <Icon name={icons.eraser}/>
     </button>
+    <button class="alarm" disabled={game.homeless > 0} on.click={replay.start()}>
+      <Icon name={icons.bell_ring}/>"Sound the alarm"
+    </button>
   </div>
 }
 
@@ -60,7 +71,7 @@ fn progress() -> Text {
   }
 
   match game.homeless {
-    0 => "Everyone has a room."
+    0 => "Everyone has a room. Will they come out in the right order?"
     1 => "1 guest still needs a room."
     else => "{game.homeless} guests still need a room."
   }

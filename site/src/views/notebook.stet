@@ -1,6 +1,7 @@
 // The night clerk's notebook, which has all the clues.
 import ../rules/statements { Statement }
 import ../state/game
+import ../state/replay
 import ./figure { Face }
 
 pub view Notebook() {
@@ -23,6 +24,7 @@ pub view Notebook() {
           } else {
             <span class="smudge"><span class="sr-only">"Smudged"</span></span>
           }
+          <Ruling is_right={replay.matches_list(place)}/>
         </li>
       }
     </ol>
@@ -39,5 +41,15 @@ view Testimony(statement: Statement) {
   <li>
     <Face guest={statement.speaker}/>
     <p><b>"{statement.speaker.title}: "</b>{statement.words(game.clues.hotel)}</p>
+    <Ruling is_right={replay.outcome.map(outcome => not outcome.objections.has(statement))}/>
   </li>
+}
+
+// A tick or a cross, once a replay has shown whether the plan fits a clue.
+view Ruling(is_right: Bool?) {
+  match is_right {
+    some(true) => <span class="ruling" role="img" aria-label="Fits">"✓"</span>
+    some(false) => <span class="ruling wrong" role="img" aria-label="Contradicted">"✗"</span>
+    none => {}
+  }
 }

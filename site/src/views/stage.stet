@@ -1,8 +1,10 @@
 // The picture of the hotel.
 import ../state/game
+import ../state/replay
 import ./board { Board }
 import ./building { Building }
 import ./carrying
+import ./procession { Procession }
 import ./scenery { Scenery }
 
 pub view Stage() {
@@ -15,15 +17,24 @@ pub view Stage() {
     on.touchmove={if carrying.is_carrying { event.prevent_default() }}
   >
     <div class="scene" id="scene" style.--across={frame.width} style.--down={frame.height}>
-      <svg
-        class="layer"
-        viewBox="{frame.left} {frame.top} {frame.width} {frame.height}"
-        aria-hidden="true"
-      >
-        <Scenery frame={frame}/>
-        <Building/>
-      </svg>
-      <Board/>
+      <Layer><Scenery frame={frame}/><Building/></Layer>
+      if replay.showing is some(shown) {
+        <Layer><Procession shown={shown}/></Layer>
+      } else {
+        <Board/>
+      }
     </div>
   </section>
+}
+
+view Layer(children: view()) {
+  frame = game.frame
+
+  <svg
+    class="layer"
+    viewBox="{frame.left} {frame.top} {frame.width} {frame.height}"
+    aria-hidden="true"
+  >
+    children()
+  </svg>
 }

@@ -1,0 +1,71 @@
+import test_tabs { BrowserTab, css, open_tab, wait }
+import ../playing { house, rooms, run_drill, seagull, status, true_rooms }
+
+with test_tabs
+
+fn walkers_from_left(tab: BrowserTab) -> Text {
+  names: List<Text> = ["Ada", "Basil", "Dev", "Edith", "Hana", "Kofi"]
+  var found = names.map(name => (tab.bounding_box(css("[data-walker={name}]")).x, name))
+  found.sort_with((a, b) => a.0 < b.0)
+  found.map(((_, name)) => name).join(" ")
+}
+
+test "the true plan plays out to the clerk's list" {
+  tab = open_tab(seagull)
+  tab.set_frame_rate(5)
+  expect tab.is_disabled("Sound the alarm")
+  house(tab, true_rooms)
+  tab.click("Sound the alarm")
+  expect status(tab) == "Down to the Rose Landing. They take turns, and the right goes first."
+  expect tab.count(css(".ruling")) == 0
+  wait(15s)
+  expect status(tab).starts_with("All present and correct!")
+  expect walkers_from_left(tab) == "Edith Kofi Hana Ada Dev Basil"
+  expect tab.texts(css("[data-trace^='Rose'] .trace text")) == ["E", "H", "D"]
+  expect tab.texts(css(".name")) == ["✓ Edith", "✓ Kofi", "Hana", "✓ Ada", "✓ Dev", "Basil"]
+  expect tab.texts(css(".statements .ruling")) == ["✓", "✓", "✓"]
+}
+
+test "a misplaced vacancy fits the list, but Edith objects" {
+  tab = open_tab(seagull)
+  house(tab, [201, 202, 205, 101, 102, 103])
+  run_drill(tab)
+  expect status(tab) == "Not quite. That matches the list, but it contradicts 1 statement."
+  expect tab.texts(css(".statements .ruling")) == ["✓", "✓", "✗"]
+}
+
+test "two neighbors in each other's rooms come out in the wrong places" {
+  tab = open_tab(seagull)
+  house(tab, [201, 202, 204, 102, 101, 103])
+  run_drill(tab)
+  expect status(tab) == "Not quite. That contradicts 2 lines of the list."
+  expect walkers_from_left(tab) == "Edith Ada Hana Kofi Dev Basil"
+  expect tab.texts(css(".roll .ruling")) == ["✓", "✗", "✗", "✓"]
+}
+
+test "a replay can be paused, wound and left, and the plan is as it was" {
+  tab = open_tab(seagull)
+  tab.set_frame_rate(5)
+  house(tab, true_rooms)
+  run_drill(tab)
+  tab.click("Play again")
+  tab.click("Pause")
+  wait(20s)
+  expect status(tab).starts_with("Down to the Rose Landing.")
+  tab.type("Wind the replay", "5000")
+  tab.press("right")
+  expect tab.value("Wind the replay") == "5520" and status(tab).starts_with("Down to the Street.")
+  tab.press("ctrl+z")
+  tab.click("Play")
+  tab.press("escape")
+  wait(20s)
+  expect rooms(tab) == "Dev Hana blank Edith blank Kofi Ada Basil"
+}
+
+test "someone who prefers less motion gets the verdict at once" {
+  tab = open_tab(seagull)
+  tab.set_reduced_motion(true)
+  house(tab, true_rooms)
+  tab.click("Sound the alarm")
+  expect status(tab).starts_with("All present and correct!")
+}
