@@ -57,7 +57,7 @@ fn interview(clues: Clues, offered: [Statement]) -> List<Statement>? {
 
   for spare in reverse footholds..kept.size {
     others = kept.filter(it => it != spare)
-    if inquiry.pursue(start, others).stories.size == 1 { kept = others }
+    if inquiry.pursue(copy start, others).stories.size == 1 { kept = others }
   }
 
   kept.map(at => inquiry.clues.statements[at])

@@ -21,6 +21,8 @@ pub fn let_go() {
   @refusal = none
 }
 
+pub fn refuse(reason: Str) { @refusal = reason }
+
 pub fn press_unlisted(guest: Guest) {
   if @held == (Held { guest, from: none }) { let_go() } else { pick_up(guest, none) }
 }
@@ -44,7 +46,7 @@ pub fn put_down(spot: Spot) {
   if from == spot { return }
 
   if not spot.accepts(game.clues, :guest(guest)) {
-    @refusal = "The clerk's list doesn't allow {guest.title} there."
+    refuse("The clerk's list doesn't allow {guest.title} there.")
   } else if from is some(origin) and origin.shares_row(spot) {
     game.change(sheet => sheet.swap(origin, spot))
   } else {
@@ -60,7 +62,7 @@ pub fn rub_out(spot: Spot) {
 pub fn toggle_nobody(spot: Spot) {
   let_go()
   if not spot.accepts(game.clues, :nobody) {
-    @refusal = "Somebody stood there. The smudged names belong to the guests in the road."
+    refuse("Somebody stood there. The smudged names belong to the guests in the road.")
   } else if game.sheet.marks.get(spot) == :nobody {
     rub_out(spot)
   } else {

@@ -3,6 +3,7 @@ import widgets/shortcuts
 import ../rules/spots { Spot }
 import ./game
 import ./hand
+import ./porter
 import ./replay
 
 pub type Shortcut = undo | redo | let_go
@@ -26,7 +27,7 @@ pub fn press_anywhere(event: KeyEvent) {
   match shortcut {
     :undo => game.undo_change()
     :redo => game.redo_change()
-    :let_go => {}
+    :let_go => porter.dismiss()
   }
 }
 

@@ -16,6 +16,7 @@
 .spot:hover { background: #ffffff30; }
 .spot:focus-visible { outline: 3px solid #2f8cff; }
 .spot.traced { background: #ffcf5c66; }
+.spot.hinted { background: #2fd4ee44; box-shadow: inset 0 0 0 2px #0fb5d4, 0 0 12px #2fd4ee; }
 .spot[aria-pressed="true"] { box-shadow: 0 0 0 3px var(--gold), 0 0 16px var(--gold); z-index: 1; }
 
 .outside { --outline-fill: #1a1740dd; color: var(--paper); }

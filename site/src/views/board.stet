@@ -5,6 +5,7 @@ import ../scene/layout { road_y }
 import ../state/game
 import ../state/hand { Held }
 import ../state/keys
+import ../state/porter
 import ./carrying
 import ./figure { Figure }
 import ./fittings { Door, Outline }
@@ -42,6 +43,7 @@ view SpotButton(spot: Spot) {
       class.outside={@is_outside}
       class.penciled={@is_outside and spot.listed(game.clues) is none}
       class.traced={@guest is not none and hand.held?.guest == @guest}
+      class.hinted={porter.hint is some(hint) and hint.spots.has(spot)}
       data-spot={spot.title(game.clues)}
       aria-label="{spot.title(game.clues)}: {describe(spot, @mark)}"
       aria-pressed={hand.held?.from == spot}

@@ -70,3 +70,9 @@ test "rubbing out everything can be undone" {
   tab.click("Redo")
   expect marks(tab, "Room", [201, 202]) == "Dev Hana"
 }
+
+test "picking up a guest lights up the statements that mention them" {
+  tab = open_tab(seagull)
+  tab.click("Unlisted: Hana")
+  expect tab.texts(css(".statements .traced p")) == ["Dev: Hana was on my corridor. We nodded."]
+}

@@ -1,7 +1,9 @@
 // The bar under the picture, which says what to do next and has the buttons for it.
 import icons { Icon }
+import ../rules/hints { Hint }
 import ../state/game
 import ../state/hand { Held }
+import ../state/porter
 import ../state/replay
 import ./figure { Face }
 import ./replay_controls { ReplayControls }
@@ -12,6 +14,8 @@ pub view Desk() {
       <ReplayControls shown={shown}/>
     } else if hand.held is some(held) {
       <Holding held={held}/>
+    } else if porter.hint is some(hint) {
+      <Advice hint={hint}/>
     } else {
       <Working/>
     }
@@ -26,6 +30,16 @@ view Holding(held: Held) {
       <button on.click={hand.rub_out(spot)}><Icon name={icons.eraser}/>"Rub out"</button>
     }
     <button on.click={hand.let_go()}>"Never mind"</button>
+  </div>
+}
+
+view Advice(hint: Hint) {
+  <p role="status">{hint.words()}</p>
+  <div class="row">
+    <button on.click={porter.accept()}>
+      if hint.reason == :mistake { "Rub out" } else { "Show me" }
+    </button>
+    <button on.click={porter.dismiss()}>"Thank you"</button>
   </div>
 }
 
@@ -59,6 +73,7 @@ view Working() {
     >
       <Icon name={icons.eraser}/>
     </button>
+    <button on.click={porter.ask()}><Icon name={icons.concierge_bell}/>"Ask the porter"</button>
     <button class="alarm" disabled={game.homeless > 0} on.click={replay.start()}>
       <Icon name={icons.bell_ring}/>"Sound the alarm"
     </button>

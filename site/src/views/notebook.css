@@ -37,6 +37,8 @@ h3 {
 .statements { display: grid; gap: 2px; margin: 0 -0.5rem; padding: 0; }
 .statements li { display: flex; align-items: center; gap: 0.6rem; margin: 0; padding: 0.3rem 0.5rem; border-radius: 0.5rem; }
 .statements p { flex: 1; margin: 0; line-height: 1.3; }
+.traced { background: #ffcf5c66; }
+.hinted { background: #c9f1f5; box-shadow: inset 0 0 0 2px #0fb5d4; }
 
 .ruling { margin-left: 0.3rem; font: 700 1rem var(--font-sans); color: #17794a; }
 .ruling.wrong { color: #c0271c; }

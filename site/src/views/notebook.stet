@@ -1,6 +1,8 @@
 // The night clerk's notebook, which has all the clues.
 import ../rules/statements { Statement }
 import ../state/game
+import ../state/hand
+import ../state/porter
 import ../state/replay
 import ./figure { Face }
 
@@ -38,7 +40,10 @@ pub view Notebook() {
 }
 
 view Testimony(statement: Statement) {
-  <li>
+  <li
+    class.hinted={porter.hint?.reason is some(:follows_from(used)) and used.has(statement)}
+    class.traced={hand.held is some(held) and statement.mentions(held.guest)}
+  >
     <Face guest={statement.speaker}/>
     <p><b>"{statement.speaker.title}: "</b>{statement.words(game.clues.hotel)}</p>
     <Ruling is_right={replay.outcome.map(outcome => not outcome.objections.has(statement))}/>

@@ -1,0 +1,45 @@
+// A hint says where to look, and leaves the answer to the player.
+import ./deduction { Inquiry }
+import ./puzzle { Puzzle }
+import ./sheet { Sheet }
+import ./spots { Spot }
+import ./statements { Statement }
+
+// The spots are either wrong, or blank and settled by these statements and what's already known.
+pub type Reason = mistake | follows_from(List<Statement>)
+pub data Hint { reason: Reason, spots: List<Spot> }
+
+// Returns none if the plan is already right.
+pub fn next(night: Puzzle, work: Sheet) -> Hint? {
+  if work.plan(night.clues) == night.solution { return none }
+  drill = night.clues.hotel.drill(night.solution)
+  wrong = work.marks.keys().filter(spot => work.marks[spot] != spot.truth(drill))
+  if not wrong.is_empty() { return Hint { reason: :mistake, spots: wrong } }
+
+  inquiry = Inquiry(night.clues)
+  usable = List.filled_by(night.clues.statements.size, at => at)
+  step = inquiry.next_step(inquiry.doubt(work.marks), usable)
+    else panic("every puzzle is set to be solved in steps")
+  Hint {
+    reason: :follows_from(step.statements.map(at => night.clues.statements[at])),
+    spots: step.spots.map(at => inquiry.spots[at]),
+  }
+}
+
+pub fn Hint.apply(self, night: Puzzle, edit work: Sheet) {
+  drill = night.clues.hotel.drill(night.solution)
+  for spot in @spots {
+    if @reason == :mistake { work.rub_out(spot) } else { work.put(spot, spot.truth(drill)) }
+  }
+}
+
+pub fn Hint.words(self) -> Text {
+  is_one = @spots.size == 1
+  places = if is_one { "the glowing spot" } else { "the {@spots.size} glowing spots" }
+  match @reason {
+    :mistake => "The porter coughs: {places} can't be right."
+    :follows_from([]) => "The list, the signs and any marks of yours are enough to settle {places}."
+    :follows_from([one]) => "Try {one.speaker.title}'s highlighted statement. It settles {places}."
+    :follows_from(_) => "Put the two highlighted statements together. They settle {places}."
+  }
+}

@@ -1,0 +1,40 @@
+// The porter, who gives hints.
+import ../rules/hints { Hint }
+import ../rules/sheet { Sheet }
+import ./game
+import ./hand
+
+var given: Hint? = none
+var sheet_when_asked = Sheet()
+
+// A spot drops out of the hint once the player has done something about it.
+pub live hint: Hint? = @given.map(it => {
+  Hint {
+    ..it,
+    spots: it.spots.filter(spot => game.sheet.marks.get(spot) == @sheet_when_asked.marks.get(spot)),
+  }
+})
+
+pub fn ask() {
+  hand.let_go()
+  @given = hints.next(game.puzzle, game.sheet)
+  @sheet_when_asked = game.sheet
+  if @given is none {
+    hand.refuse("The porter has nothing to add. Sound the alarm!")
+  }
+}
+
+pub fn dismiss() { @given = none }
+
+pub fn accept() {
+  advice = @hint else return
+  night = game.puzzle
+  game.change(work => advice.apply(night, edit work))
+  dismiss()
+}
+
+task leave_when_done {
+  run while @hint is some(advice) and advice.spots.is_empty()
+
+  dismiss()
+}

@@ -1,0 +1,44 @@
+import test_tabs { css, open_tab }
+import ../playing { house, marks, place, seagull, spot, status, true_rooms }
+
+with test_tabs
+
+test "a hint shows which statement settles which spots, and can be followed by hand" {
+  tab = open_tab(seagull)
+  tab.click("Ask the porter")
+
+  // Two vacancies can't empty the top floor, and the left goes first.
+  expect status(tab).starts_with("The list, the signs and any marks of yours are enough")
+  expect tab.name_of(css(".spot.hinted")) == "Rose Landing 1: blank"
+  place(tab, "Edith", "Rose Landing 1")
+  tab.click("Ask the porter")
+
+  // Dev was fifth outside, so the Rose Landing had the first, third and fifth, and nobody else.
+  expect status(tab) == "Try Dev's highlighted statement. It settles the 5 glowing spots."
+  expect tab.texts(css(".statements .hinted p"))
+    == ["Dev: I was last in the queue on the Rose Landing."]
+  place(tab, "Dev", "Rose Landing 3")
+  expect tab.count(css(".spot.hinted")) == 4
+  tab.click("Show me")
+  expect marks(tab, "Rose Landing", [1, 2, 3, 4, 5]) == "Edith blank Dev nobody nobody"
+  expect marks(tab, "Room", [101, 102, 103]) == "Kofi Ada blank"
+  expect tab.count(css(".hinted")) == 0
+}
+
+test "a mistake is pointed out first, and the porter leaves once it's mended" {
+  tab = open_tab(seagull)
+  place(tab, "Dev", "Room 201")
+  tab.click(spot("Room 204"))
+  tab.click("Ask the porter")
+  expect status(tab) == "The porter coughs: the glowing spot can't be right."
+  expect tab.name_of(css(".spot.hinted")) == "Room 204: vacant"
+  tab.click(if each(true, false) { spot("Room 204") } else { "Rub out" })
+  expect marks(tab, "Room", [201, 204]) == "Dev blank" and tab.is_visible("Ask the porter")
+}
+
+test "the porter has no hint for a finished plan" {
+  tab = open_tab(seagull)
+  house(tab, true_rooms)
+  tab.click("Ask the porter")
+  expect status(tab) == "The porter has nothing to add. Sound the alarm!"
+}
