@@ -1,3 +1,5 @@
+import json { Json }
+
 // Everyone who might be staying the night. No two share an initial, since that's the monogram on
 // their robe and the key that places them.
 pub table Guest | title: Str {
@@ -14,5 +16,7 @@ pub table Guest | title: Str {
   kofi          | "Kofi"
   lulu          | "Lulu"
 }
+
+pub Guest is Json
 
 pub fn Guest.initial(self) -> Text { @title.first_bytes(1) }

@@ -1,4 +1,5 @@
 // The places that a player can write on: the rooms, and a scratch queue on each landing.
+import json { Json }
 import ./guests { Guest }
 import ./hotel { Drill, Source }
 import ./puzzle { Clues }
@@ -7,6 +8,9 @@ pub type Spot = room(Int) | queue(landing: Int, place: Int)
 
 // `nobody` is a vacant room, or a place that's past the end of its queue.
 pub type Mark = guest(Guest) | nobody
+
+pub Spot is Json
+pub Mark is Json
 
 // A guest can be in one of the rooms, and in one place of each queue. Each of those is a row.
 pub fn Spot.shares_row(self, other: Spot) -> Bool {

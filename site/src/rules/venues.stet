@@ -1,4 +1,5 @@
 // The hotels on the night clerk's round, from the easiest to the hardest.
+import json { Json }
 import random
 import ./wings { Wing }
 
@@ -43,3 +44,10 @@ pub type NightNumber = Int where 1 <= it <= 999_999
 
 // This is all that it takes to name a puzzle.
 pub data Night { venue: Venue, number: NightNumber }
+
+pub Venue is Json
+pub Night is Json
+
+pub fn Night.following(self) -> Night {
+  Night { ..self, number: NightNumber.of(@number + 1) else 1 }
+}

@@ -5,15 +5,18 @@ import ../rules/setter
 import ../rules/sheet { Sheet }
 import ../rules/venues { Night, NightNumber, Venue }
 import ../scene/layout { Layout }
+import ./register
 
-pub var night = night_in_address() else Night { venue: :slippers, number: 1 }
-pub var sheet = Sheet()
-pub var history = undo.History<Sheet>.new()
+pub var night = night_in_address() else register.latest()
 
 pub live puzzle = setter.set(@night.venue, @night.number)
 pub live clues = @puzzle.clues
 pub live scene = Layout(@clues)
 pub live frame = @scene.frame()
+
+pub var sheet = register.sheet_for(@night, @clues)
+pub var history = undo.History<Sheet>.new()
+
 pub live plan = @sheet.plan(@clues)
 pub live homeless = @clues.guests.count(guest => not @plan.has(guest))
 
@@ -23,7 +26,36 @@ fn night_in_address() -> Night? {
   Night { venue, number: try NightNumber.of(number) }
 }
 
-pub fn change(make_change: fn(edit Sheet)) { @history.change(edit @sheet, make_change) }
+pub fn change(make_change: fn(edit Sheet)) {
+  @history.change(edit @sheet, make_change)
+  save()
+}
+
 pub fn clear() { change(it => it = Sheet()) }
-pub fn undo_change() { @history.undo(edit @sheet) }
-pub fn redo_change() { @history.redo(edit @sheet) }
+
+pub fn undo_change() {
+  if @history.undo(edit @sheet) { save() }
+}
+
+pub fn redo_change() {
+  if @history.redo(edit @sheet) { save() }
+}
+
+fn save() { register.save_sheet(@night, @sheet) }
+
+task remember_night {
+  restart on @night
+
+  register.save_visit(@night)
+}
+
+// The history is dropped, or Undo would erase the other tab's work.
+task follow_other_tabs {
+  restart on register.outside_changes
+
+  theirs = register.sheet_for(@night, @clues)
+  if theirs != @sheet {
+    @sheet = theirs
+    @history.clear()
+  }
+}

@@ -47,7 +47,7 @@ pub fn put_down(spot: Spot) {
 
   if not spot.accepts(game.clues, :guest(guest)) {
     refuse("The clerk's list doesn't allow {guest.title} there.")
-  } else if from is some(origin) and origin.shares_row(spot) {
+  } else if from is some(origin) and game.sheet.find(guest, spot) == origin {
     game.change(sheet => sheet.swap(origin, spot))
   } else {
     game.change(sheet => sheet.put(spot, :guest(guest)))

@@ -4,6 +4,7 @@ import ../rules/verdict { Verdict }
 import ../scene/film { Film }
 import ./game
 import ./hand
+import ./register
 
 pub data Showing { drill: Drill, film: Film, outcome: Verdict }
 
@@ -56,6 +57,12 @@ pub fn matches_list(place: Int) -> Bool? {
   }
 
   not shown.outcome.wrong_places.has(place)
+}
+
+task record_success {
+  run while @outcome?.is_solved == true
+
+  register.save_solved(game.night)
 }
 
 task roll_film {

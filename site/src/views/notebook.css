@@ -43,3 +43,22 @@ h3 {
 .ruling { margin-left: 0.3rem; font: 700 1rem var(--font-sans); color: #17794a; }
 .ruling.wrong { color: #c0271c; }
 .statements li:has(.wrong) { background: #fbd5cc; }
+
+.stamp {
+  width: fit-content;
+  margin: 1.5rem auto 0.5rem;
+  padding: 0.3rem 0.9rem;
+  border: 4px double currentColor;
+  border-radius: 0.5rem;
+  color: #17794a;
+  font: 700 1.05rem var(--font-heading);
+  letter-spacing: 0.06em;
+  text-transform: uppercase;
+  rotate: -5deg;
+}
+
+@media (prefers-reduced-motion: no-preference) {
+  .stamp { animation: thump 250ms ease-in; }
+}
+
+@keyframes thump { from { scale: 1.3; opacity: 0; } }

@@ -3,6 +3,7 @@ import ../rules/statements { Statement }
 import ../state/game
 import ../state/hand
 import ../state/porter
+import ../state/register
 import ../state/replay
 import ./figure { Face }
 
@@ -36,6 +37,7 @@ pub view Notebook() {
         <Testimony statement={statement}/>
       }
     </ul>
+    if register.is_solved(game.night) { <p class="stamp">"All accounted for"</p> }
   </aside>
 }
 

@@ -1,0 +1,50 @@
+// What the browser keeps between visits.
+import json { Json }
+import storage
+import ../rules/puzzle { Clues }
+import ../rules/sheet { Sheet }
+import ../rules/spots { Mark, Spot }
+import ../rules/venues { Night, NightNumber, Venue }
+
+data Register {
+  latest: Night = Night { venue: :slippers, number: 1 },
+  solved: List<Night> = [],
+  sheets: Map<Night, Map<Spot, Mark>> = Map(),
+}
+
+Register is Json
+
+// This counts the times that another tab has saved.
+pub var outside_changes = 0
+
+live saved = storage.slot("roll-call", Register {}, on.outside_change: @outside_changes += 1)
+
+pub fn latest() -> Night { @saved.value.latest }
+pub fn is_solved(night: Night) -> Bool { @saved.value.solved.has(night) }
+pub fn solved_at(venue: Venue) -> Int { @saved.value.solved.count(night => night.venue == venue) }
+
+pub fn first_unsolved(venue: Venue, from: NightNumber = 1) -> Night {
+  var night = Night { venue, number: from }
+  while is_solved(night) { night = night.following() }
+  night
+}
+
+// Saved marks may have been edited by hand, so any that don't belong in this puzzle are left out.
+pub fn sheet_for(night: Night, clues: Clues) -> Sheet {
+  var work = Sheet()
+  marks = @saved.value.sheets.get(night) else return work
+  known_spots = spots.all(clues)
+  for spot, mark in marks {
+    if mark is :guest(guest) and not clues.guests.has(guest) { continue }
+    if known_spots.has(spot) and spot.accepts(clues, mark) { work.put(spot, mark) }
+  }
+
+  work
+}
+
+pub fn save_sheet(night: Night, work: Sheet) { @saved.change(it => it.sheets[night] = work.marks) }
+pub fn save_visit(night: Night) { @saved.change(it => it.latest = night) }
+
+pub fn save_solved(night: Night) {
+  @saved.change(it => if not it.solved.has(night) { it.solved.push(night) })
+}
