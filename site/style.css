@@ -57,7 +57,7 @@ dialog.paper { width: min(42rem, 100vw - 1.5rem); max-width: none; background: v
 dialog.paper h2 { font: 700 1.5rem var(--font-heading); }
 dialog::backdrop { background: #100f2e66; backdrop-filter: none; }
 
-.game button.primary { background: var(--gold); border-color: #0002; color: var(--ink); font-weight: 700; }
+.game .primary { background: var(--gold); border-color: #0002; color: var(--ink); font-weight: 700; }
 .game button.alarm:enabled { background: #d3372b; color: white; font-weight: 700; box-shadow: 0 0 18px #d3372b99; }
 .desk .solved { font: italic 700 1.2rem/1.2 var(--font-heading); color: var(--gold); }
 .desk input[type="range"] { width: 9rem; }

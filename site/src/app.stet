@@ -1,17 +1,21 @@
 import widgets/tooltips
 import ./state/game
 import ./state/keys
+import ./state/replay
 import ./views/carrying { CarriedGuest }
 import ./views/desk { Desk }
+import ./views/finale { Onward }
+import ./views/masthead { Masthead }
 import ./views/notebook { Notebook }
 import ./views/stage { Stage }
 
 view Page() {
   <main class="game dark venue-{game.night.venue.name}" on.keydown={keys.press_anywhere(event)}>
-    <header class="masthead"><h1>"Roll Call in Bathrobes"</h1></header>
-    <Stage/>
+    <Masthead/>
+    <Stage key={game.night}/>
+    if replay.is_triumph { <Onward/> }
     <Desk/>
-    <Notebook/>
+    <Notebook key={game.night}/>
     <CarriedGuest/>
     <tooltips.Tooltips/>
   </main>

@@ -15,7 +15,7 @@ pub table Venue | title: Str         | vacancies: Int | smudges: Int {
 // The building is the same each night, but its signs are posted afresh.
 pub fn Venue.wing(self, edit rng: random.Rng) -> Wing { with_signs(@building(), edit rng) }
 
-fn Venue.building(self) -> Wing {
+pub fn Venue.building(self) -> Wing {
   (two, three, four) = (Wing.corridor(2), Wing.corridor(3), Wing.corridor(4))
   match self {
     :slippers => meet(three, three)

@@ -20,10 +20,16 @@ pub var history = undo.History<Sheet>.new()
 pub live plan = @sheet.plan(@clues)
 pub live homeless = @clues.guests.count(guest => not @plan.has(guest))
 
-fn night_in_address() -> Night? {
+pub fn night_in_address() -> Night? {
   venue = try Venue.from_name(try router.query("hotel"))
   number = try (try router.query("night")).to_int()
   Night { venue, number: try NightNumber.of(number) }
+}
+
+pub fn open(wanted: Night) {
+  @night = wanted
+  @sheet = register.sheet_for(@night, @clues)
+  @history.clear()
 }
 
 pub fn change(make_change: fn(edit Sheet)) {

@@ -29,6 +29,10 @@ pub fn first_unsolved(venue: Venue, from: NightNumber = 1) -> Night {
   night
 }
 
+pub fn unsolved_after(night: Night) -> Night {
+  first_unsolved(night.venue, from: night.following().number)
+}
+
 // Saved marks may have been edited by hand, so any that don't belong in this puzzle are left out.
 pub fn sheet_for(night: Night, clues: Clues) -> Sheet {
   var work = Sheet()

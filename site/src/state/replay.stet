@@ -17,6 +17,7 @@ pub live is_playing = @showing is not none and not @is_paused and not @is_over
 
 // The verdict is kept back until everyone is outside.
 pub live outcome: Verdict? = if @is_over { @showing?.outcome } else { none }
+pub live is_triumph = @outcome?.is_solved == true
 
 pub fn start() {
   if game.homeless > 0 { return }
@@ -60,7 +61,7 @@ pub fn matches_list(place: Int) -> Bool? {
 }
 
 task record_success {
-  run while @outcome?.is_solved == true
+  run while @is_triumph
 
   register.save_solved(game.night)
 }

@@ -33,7 +33,7 @@ pub view Notebook() {
     </ol>
     <h3>"What they remember"</h3>
     <ul class="statements">
-      for statement in clues.statements key (game.night, statement) {
+      for statement in clues.statements key statement {
         <Testimony statement={statement}/>
       }
     </ul>

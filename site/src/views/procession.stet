@@ -68,7 +68,7 @@ view Walker(film: Film, guest: Guest, place: Int) {
     transform="translate({@pose.x} {@pose.y}) rotate({@waddle.to_fixed(1)})"
     opacity={F64(@pose.opacity) / 100.0}
   >
-    <g class.cheering={replay.outcome?.is_solved == true} style.animation-delay="{place * 70}ms">
+    <g class.cheering={replay.is_triumph} style.animation-delay="{place * 70}ms">
       <Figure guest={guest}/>
     </g>
   </g>

@@ -13,7 +13,7 @@ pub view ReplayControls(shown: Showing) {
     "Play"
   }
 
-  <p role="status" class.solved={replay.outcome?.is_solved == true}>
+  <p role="status" class.solved={replay.is_triumph}>
     {replay.outcome?.words() else shown.film.commentary(game.clues.hotel, replay.time)}
   </p>
   <div class="row">

@@ -4,6 +4,7 @@ import ../state/replay
 import ./board { Board }
 import ./building { Building }
 import ./carrying
+import ./finale { Fireworks }
 import ./procession { Procession }
 import ./scenery { Scenery }
 
@@ -19,7 +20,10 @@ pub view Stage() {
     <div class="scene" id="scene" style.--across={frame.width} style.--down={frame.height}>
       <Layer><Scenery frame={frame}/><Building/></Layer>
       if replay.showing is some(shown) {
-        <Layer><Procession shown={shown}/></Layer>
+        <Layer>
+          <Procession shown={shown}/>
+          if replay.is_triumph { <Fireworks frame={frame}/> }
+        </Layer>
       } else {
         <Board/>
       }

@@ -1,0 +1,23 @@
+.burst { stroke-width: 3; stroke-linecap: round; }
+
+/* This lies over the road, which is empty during a replay. */
+.onward {
+  grid-area: stage;
+  place-self: end center;
+  z-index: 1;
+  display: flex;
+  flex-wrap: wrap;
+  justify-content: center;
+  gap: 0.5rem;
+  padding-bottom: 1.25rem;
+}
+
+@media (prefers-reduced-motion: no-preference) {
+  .burst { opacity: 0; animation: burst 1600ms ease-out 4; }
+}
+
+@keyframes burst {
+  from { opacity: 1; transform: scale(0.05); }
+  60% { opacity: 1; }
+  to { opacity: 0; transform: translateY(8px) scale(1.15); }
+}
