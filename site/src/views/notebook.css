@@ -9,6 +9,7 @@
 h2 { margin: 0; font: 700 1.45rem var(--font-heading); }
 .census { margin-top: 0.15rem; color: var(--faded-ink); }
 .census strong { color: #a8322a; }
+.story { margin: 0.5rem 0 0; font: italic 1.05rem/1.35 var(--font-heading); }
 
 h3 {
   margin: 1rem 0 0.4rem;
@@ -35,7 +36,9 @@ h3 {
 }
 
 .statements { display: grid; gap: 2px; margin: 0 -0.5rem; padding: 0; }
-.statements li { display: flex; align-items: center; gap: 0.6rem; margin: 0; padding: 0.3rem 0.5rem; border-radius: 0.5rem; }
+.statements li { display: block; margin: 0; border-radius: 0.5rem; }
+.statements label { display: flex; align-items: center; gap: 0.6rem; padding: 0.3rem 0.5rem; font: inherit; }
+.statements label:has(:checked) p { color: var(--faded-ink); text-decoration: line-through; }
 .statements p { flex: 1; margin: 0; line-height: 1.3; }
 .traced { background: #ffcf5c66; }
 .hinted { background: #c9f1f5; box-shadow: inset 0 0 0 2px #0fb5d4; }

@@ -6,6 +6,7 @@ import ../state/porter
 import ../state/register
 import ../state/replay
 import ./figure { Face }
+import ./help { FireNotice }
 
 pub view Notebook() {
   clues = game.clues
@@ -18,6 +19,12 @@ pub view Notebook() {
         <strong>{clues.vacancy_count().with_noun("vacancy", "vacancies")}</strong>
       </p>
     </header>
+    if game.night.venue == :slippers {
+      <p class="story">
+        "It's 3 a.m., the fire drill is over, and nobody can remember their room. The plan is blank. "
+        "All the night clerk has is this damp list."
+      </p>
+    }
     <h3>"Who came out when"</h3>
     <ol class="roll">
       for place, listed in clues.roll key place {
@@ -38,17 +45,26 @@ pub view Notebook() {
       }
     </ul>
     if register.is_solved(game.night) { <p class="stamp">"All accounted for"</p> }
+    <FireNotice/>
   </aside>
 }
 
 view Testimony(statement: Statement) {
+  var is_ticked_off = false
+
   <li
     class.hinted={porter.hint?.reason is some(:follows_from(used)) and used.has(statement)}
     class.traced={hand.held is some(held) and statement.mentions(held.guest)}
   >
-    <Face guest={statement.speaker}/>
-    <p><b>"{statement.speaker.title}: "</b>{statement.words(game.clues.hotel)}</p>
-    <Ruling is_right={replay.outcome.map(outcome => not outcome.objections.has(statement))}/>
+    <label>
+      <Face guest={statement.speaker}/>
+      <p><b>"{statement.speaker.title}: "</b>{statement.words(game.clues.hotel)}</p>
+      if replay.outcome is some(outcome) {
+        <Ruling is_right={not outcome.objections.has(statement)}/>
+      } else {
+        <input type="checkbox" data-tip="Tick off" checked={edit @is_ticked_off}/>
+      }
+    </label>
   </li>
 }
 

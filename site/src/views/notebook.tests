@@ -1,0 +1,39 @@
+import test_tabs { css, open_tab }
+import ../playing { spot, status }
+
+with test_tabs
+
+test "the first puzzle can be solved from what the page says" {
+  tab = open_tab("/")
+  expect tab.texts(css(".roll li")) == ["Hana", "Gus", "Felix", "June", "Smudged"]
+  expect tab.attribute(css(".sign"), "data-first") == "right"
+  expect tab.texts(css(".statements p")) == [
+    "Gus: A room next door to mine was vacant. Bliss.",
+    "June: Gus was right next door. I heard every snore.",
+  ]
+
+  // The right has the first, third and fifth. Gus is between June and the vacancy, and ahead of
+  // her.
+  for at, key in ["j", "g", "x", "h", "f", "c"] { tab.press_in(spot("Room {101 + at}"), key) }
+  playing.run_drill(tab)
+  expect status(tab).starts_with("All present and correct!")
+}
+
+test "a statement stays ticked off through a replay" {
+  tab = open_tab(playing.seagull)
+  statement = "Dev: I was last in the queue on the Rose Landing."
+  tab.click(statement)
+  playing.house(tab, playing.true_rooms)
+  playing.run_drill(tab)
+  tab.click("Back to the plan")
+  expect tab.is_checked(statement)
+}
+
+test "the help's example takes turns until the left runs out" {
+  tab = open_tab("/")
+  tab.click("How to play")
+  expect tab.texts(css(".left-queue .sr-only")) == ["Ada", "Cleo"]
+  expect tab.texts(css(".right-queue .sr-only")) == ["Basil", "Dev", "Edith", "Felix"]
+  tab.click("Got it")
+  expect tab.count(css("dialog")) == 0
+}
