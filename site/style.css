@@ -10,6 +10,7 @@
   --ink: #2b2140;
   --faded-ink: #6b5d58;
   --gold: #ffcf5c;
+  --notebook-width: clamp(19rem, 27vw, 26rem);
 }
 
 body { background: var(--night); }
@@ -27,7 +28,7 @@ body { background: var(--night); }
     "masthead notebook" auto
     "stage notebook" minmax(0, 1fr)
     "desk notebook" auto
-    / minmax(0, 1fr) clamp(19rem, 27vw, 26rem);
+    / minmax(0, 1fr) var(--notebook-width);
   height: 100dvh;
   background: var(--night);
 }
@@ -55,9 +56,17 @@ body { background: var(--night); }
 
 dialog.paper { width: min(42rem, 100vw - 1.5rem); max-width: none; background: var(--paper); color: var(--ink); }
 dialog.paper h2 { font: 700 1.5rem var(--font-heading); }
-dialog::backdrop { background: #100f2e66; backdrop-filter: none; }
+dialog::backdrop { background: #100f2e99; backdrop-filter: none; }
 
+/* The clues stay readable beside a dialog. */
+@media (min-width: 64rem) {
+  dialog.paper { right: var(--notebook-width); }
+  dialog::backdrop { background: linear-gradient(to left, transparent var(--notebook-width), #100f2e99 0); }
+}
+
+.game .row > :not(.ghost, .primary, input) { background: #8f86d933; }
+.game .row > :not(.ghost, .primary, input):hover { background: #8f86d955; }
 .game .primary { background: var(--gold); border-color: #0002; color: var(--ink); font-weight: 700; }
-.game button.alarm:enabled { background: #d3372b; color: white; font-weight: 700; box-shadow: 0 0 18px #d3372b99; }
+.game .row > button.alarm:enabled { background: #d3372b; color: white; font-weight: 700; box-shadow: 0 0 18px #d3372b99; }
 .desk .solved { font: italic 700 1.2rem/1.2 var(--font-heading); color: var(--gold); }
 .desk input[type="range"] { width: 9rem; }

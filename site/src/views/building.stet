@@ -23,6 +23,13 @@ pub view Building() {
 view RoofSign(roof: Area) {
   <g transform="translate({roof.center()} {roof.top - 12})">
     <path class="trim" d="M{roof.width / 2 - 34} 0v-30h-4v-7h30v7h-4v30z"/>
+    if game.night.venue == :gables {
+      for x in [-320, 320] {
+        <path class="trim" d="M{x - 156} 1l156-70l156 70z"/>
+        <path class="wall" d="M{x - 124} 0l124-56l124 56z"/>
+        <circle class="window lit" cx={x} cy="-23" r="12"/>
+      }
+    }
     <path
       class="scaffold"
       d="M-140-14h280M-120 0v-14l30 14v-14M120 0v-14l-30 14v-14M-15 0v-14l30 14v-14"

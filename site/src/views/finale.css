@@ -5,10 +5,7 @@
   grid-area: stage;
   place-self: end center;
   z-index: 1;
-  display: flex;
-  flex-wrap: wrap;
   justify-content: center;
-  gap: 0.5rem;
   padding-bottom: 1.25rem;
 }
 

@@ -10,7 +10,7 @@ const rockets = 7
 pub view Fireworks(frame: Area) {
   for rocket in 0..rockets {
     x = frame.left + frame.width * (2 * rocket + 1) / (2 * rockets)
-    <g transform="translate({x} {frame.top + 10 + rocket * 37 % 60})">
+    <g transform="translate({x} {frame.top + 35 + rocket * 37 % 30})">
       <g
         class="burst"
         stroke="hsl({rocket * 53} 100% 72%)"
@@ -23,7 +23,7 @@ pub view Fireworks(frame: Area) {
 }
 
 pub view Onward() {
-  <nav class="onward" aria-label="More puzzles">
+  <nav class="onward row" aria-label="More puzzles">
     <a class="button" href={travel.address(register.unsolved_after(game.night))}>
       "Stay another night"
     </a>

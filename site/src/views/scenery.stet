@@ -3,12 +3,12 @@ import ../scene/layout { Area, pavement_y, road_y }
 
 const reach = 2400
 
-pub view Scenery(frame: Area) {
+pub view Scenery(frame: Area, is_alarmed: Bool) {
   // Multiplying by primes scatters the stars and the rooftops without any random numbers.
-  for star in 0..90 {
+  for star in 0..160 {
     <circle
       cx={frame.center() - 900 + star * 733 % 1800}
-      cy={-130 - star * star * 37 % 720}
+      cy={-130 - star * star * 37 % 719}
       r={0.7 + F64(star % 3) * 0.4}
       fill="#fff6ea"
       opacity={0.3 + F64(star % 4) * 0.15}
@@ -39,11 +39,13 @@ pub view Scenery(frame: Area) {
   <rect x={-reach} width={2 * reach} height={curb} fill="#3d3a66"/>
   <rect x={-reach} y={curb} width={2 * reach} height={reach} fill="#201e3d"/>
   <rect x={-reach} y={curb} width={2 * reach} height="5" fill="#575385"/>
-  <g transform="translate({frame.right() - 160} {road_y + 6})"><FireEngine/></g>
+  <g transform="translate({frame.right() - 160} {road_y + 6})">
+    <FireEngine is_alarmed={is_alarmed}/>
+  </g>
 }
 
-view FireEngine() {
-  <circle class="beacon" cx="30" cy="-62" r="15" fill="#6fb1f2" opacity="0.2"/>
+view FireEngine(is_alarmed: Bool) {
+  <circle class.flashing={is_alarmed} cx="30" cy="-62" r="15" fill="#6fb1f2" opacity="0.2"/>
   <rect x="25" y="-66" width="10" height="10" rx="4" fill="#9fd0ff"/>
   <path
     d="M0-10v-24l12-22h36v10h96v36z"

@@ -18,11 +18,14 @@ pub view Stage() {
     on.touchmove={if carrying.is_carrying { event.prevent_default() }}
   >
     <div class="scene" id="scene" style.--across={frame.width} style.--down={frame.height}>
-      <Layer><Scenery frame={frame}/><Building/></Layer>
+      <Layer>
+        <Scenery frame={frame} is_alarmed={replay.is_playing}/>
+        if replay.is_triumph { <Fireworks frame={frame}/> }
+        <Building/>
+      </Layer>
       if replay.showing is some(shown) {
         <Layer>
           <Procession shown={shown}/>
-          if replay.is_triumph { <Fireworks frame={frame}/> }
         </Layer>
       } else {
         <Board/>
