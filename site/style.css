@@ -70,3 +70,16 @@ dialog::backdrop { background: #100f2e99; backdrop-filter: none; }
 .game .row > button.alarm:enabled { background: #d3372b; color: white; font-weight: 700; box-shadow: 0 0 18px #d3372b99; }
 .desk .solved { font: italic 700 1.2rem/1.2 var(--font-heading); color: var(--gold); }
 .desk input[type="range"] { width: 9rem; }
+
+/* On a narrow screen, everything is in one column, and the page scrolls. */
+@media (max-width: 60rem) {
+  .game { grid-template: "masthead" "stage" "desk" "notebook" 1fr / minmax(0, 1fr); height: auto; min-height: 100dvh; }
+  .masthead h1 { font-size: 1.25rem; }
+  .game .notebook { border-left: none; }
+}
+
+@media (max-width: 36rem) {
+  .desk { flex-wrap: wrap; align-content: space-between; min-height: 7rem; padding-inline: 0.6rem; }
+  .desk .row { --gap: 0.2rem; flex: 1 0 100%; justify-content: end; }
+  .desk input[type="range"] { flex: 1; width: 0; }
+}

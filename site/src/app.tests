@@ -1,4 +1,5 @@
-import test_tabs { css, open_tab }
+import test_tabs { css, open_blank_tab, open_tab }
+import ./playing
 
 with test_tabs
 
@@ -9,4 +10,19 @@ test "the address picks the puzzle, and a bad one gets the first" {
     expect tab.texts(css("h2")) == ["The Two Slippers, night 1"]
     expect tab.address() == "/?hotel=slippers&night=1"
   }
+}
+
+test "the largest hotel fits a phone, with spots that a finger can hit" {
+  set_time_limit(120s)
+  tab = open_blank_tab()
+  tab.resize(360, 740)
+  tab.visit("/?hotel=insomnia&night=1")
+  expect not tab.overflows_horizontally(css("html"))
+  expect tab.bounding_boxes(css(".spot")).all(box => box.width >= 24.0)
+  expect tab.bounding_boxes(css(".desk button")).all(box => box.x >= 0.0)
+}
+
+test "nothing that a visitor does at random breaks the page" {
+  set_time_limit(120s)
+  open_tab(each("/", playing.seagull)).run_random_steps(80)
 }

@@ -16,3 +16,9 @@
 }
 
 .layer { position: absolute; inset: 0; width: 100%; height: 100%; overflow: visible; pointer-events: none; }
+
+/* A wide hotel scrolls sideways, so that its spots stay large enough for a finger. */
+@media (max-width: 60rem) {
+  .stage { container-type: inline-size; display: block; overflow: auto hidden; }
+  .scene { --unit: clamp(0.62px, 100cqw / var(--across), 1.1px); margin-inline: auto; }
+}

@@ -1,4 +1,5 @@
 // The picture of the hotel.
+import page
 import ../state/game
 import ../state/replay
 import ./board { Board }
@@ -9,6 +10,13 @@ import ./procession { Procession }
 import ./scenery { Scenery }
 
 pub view Stage() {
+  // If the picture has to scroll, start in the middle, where the guests are.
+  task center_picture {
+    await next_draw()
+    (some(picture), some(opening)) = (page.rect("#scene"), page.rect("#stage")) else return
+    Window.scroll("stage", ((picture.width - opening.width) / 2.0).to_int() else 0, 0)
+  }
+
   frame = game.frame
 
   <section
