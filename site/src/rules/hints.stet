@@ -1,5 +1,6 @@
 // A hint says where to look, and leaves the answer to the player.
 import ./deduction { Inquiry }
+import ./guests { Guest }
 import ./puzzle { Puzzle }
 import ./sheet { Sheet }
 import ./spots { Spot }
@@ -16,8 +17,11 @@ pub fn next(night: Puzzle, work: Sheet) -> Hint? {
   wrong = work.marks.keys().filter(spot => work.marks[spot] != spot.truth(drill))
   if not wrong.is_empty() { return Hint { reason: :mistake, spots: wrong } }
 
+  // It's easiest to work up from the street, so statements about the lowest landings are tried
+  // first.
+  var usable = List.filled_by(night.clues.statements.size, at => at)
+  usable.sort_by(at => -(night.clues.statements[at].landing() else -1))
   inquiry = Inquiry(night.clues)
-  usable = List.filled_by(night.clues.statements.size, at => at)
   step = inquiry.next_step(inquiry.doubt(work.marks), usable)
     else panic("every puzzle is set to be solved in steps")
   Hint {
@@ -40,6 +44,14 @@ pub fn Hint.words(self) -> Text {
     :mistake => "The porter coughs: {places} can't be right."
     :follows_from([]) => "The list, the signs and any marks of yours are enough to settle {places}."
     :follows_from([one]) => "Try {one.speaker.title}'s highlighted statement. It settles {places}."
-    :follows_from(_) => "Put the two highlighted statements together. They settle {places}."
+    :follows_from(pair) =>
+      "Put together the highlighted statements from {speakers(pair)}. They settle {places}."
   }
+}
+
+fn speakers(said: [Statement]) -> Text {
+  Guest.all
+    .filter(guest => said.any(it => it.speaker == guest))
+    .map(guest => guest.title)
+    .join(" and ")
 }
