@@ -2,4 +2,4 @@
   .flashing { animation: flash 450ms ease-in-out infinite alternate; }
 }
 
-@keyframes flash { to { opacity: 0.7; r: 24px; } }
+@keyframes flash { to { opacity: 0.8; } }
