@@ -33,8 +33,11 @@ pub fn accept() {
   dismiss()
 }
 
+// Scratch queues are optional, so a hint about them mustn't stand between a full plan and the
+// alarm.
 task leave_when_done {
-  run while @hint is some(advice) and advice.spots.is_empty()
+  run while @hint is some(advice)
+    and (advice.spots.is_empty() or (advice.reason != :mistake and game.homeless == 0))
 
   dismiss()
 }

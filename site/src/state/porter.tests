@@ -42,3 +42,10 @@ test "the porter has no hint for a finished plan" {
   tab.click("Ask the porter")
   expect status(tab) == "The porter has nothing to add. Sound the alarm!"
 }
+
+test "a player who ignores a hint and fills every room is offered the alarm" {
+  tab = open_tab(seagull)
+  tab.click("Ask the porter")
+  house(tab, true_rooms)
+  expect tab.is_enabled("Sound the alarm")
+}
