@@ -33,6 +33,20 @@ pub fn unmerge<T: Copy + Equal>(merged: [T], first_size: Int) -> (List<T>, List<
   (merged[..1] + rest, second)
 }
 
+// Before each guest go those ahead in their own queue, and one from the other queue for each turn
+// that it has had, until it runs out.
+pub proof fn merging_takes_turns(first: [Guest], second: [Guest]) {
+  decreases first.size + second.size
+
+  spec merged = alternated(first, second)
+  claim every ahead in 0..first.size { merged[ahead + min(ahead, second.size)] == first[ahead] }
+  claim every ahead in 0..second.size {
+    merged[ahead + min(ahead + 1, first.size)] == second[ahead]
+  }
+
+  if not first.is_empty() { merging_takes_turns(second, first[1..]) }
+}
+
 // Merging loses nobody, and repeats nobody.
 pub proof fn merging_keeps_everyone(first: [Guest], second: [Guest], guest: Guest) {
   decreases first.size + second.size
