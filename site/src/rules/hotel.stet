@@ -85,9 +85,5 @@ pub fn Hotel.drill(self, take plan: Plan) -> Drill {
   Drill { plan, queues: lines }
 }
 
-pub fn Landing.source(self, side: Side) -> Source {
-  if side == :left { @left } else { @right }
-}
-
 // The index after the corridor's farthest room.
 pub fn Corridor.end(self) -> Int { @first_room + @size }

@@ -12,8 +12,8 @@ test "rooms are numbered from left to right on each floor" {
 test "the street is the last landing, and the others feed it" {
   expect sample.landing_name(0) == "Rose Landing" and sample.landing_name(1) == "Street"
   street = sample.landings[sample.street()]
-  expect street.source(:left) == :corridor(Corridor { first_room: 0, size: 3 })
-  expect street.source(:right) == :landing(0)
+  expect street.left == :corridor(Corridor { first_room: 0, size: 3 })
+  expect street.right == :landing(0)
   expect sample.rooms_behind(street.right) == 5
 }
 
