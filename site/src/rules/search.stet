@@ -68,9 +68,6 @@ proof fn rest_completes(order: [Guest], guests: [Guest], roll: [Guest?], at: Int
   require completes(order, guests, roll) and not roll.is_empty()
   require 0 <= at < guests.size and guests[at] == order[0]
   claim completes(order[1..], guests[..at] + guests[at + 1..], roll[1..])
-
-  prove guests == guests[..at] + [order[0]] + guests[at + 1..]
-  prove order == [order[0]] + order[1..]
 }
 
 // Every plan that makes `queue` leave the wing. All that's open at a flight of stairs is how many
@@ -106,8 +103,6 @@ fn plans_giving(wing: Wing, queue: [Guest]) -> List<Plan> {
       } else {
         queues.merging_is_reversible(from_right, from_left, right_queue, left_queue)
       }
-
-      prove plan == left_plan + right_plan
     }
   }
 

@@ -91,7 +91,6 @@ pub proof fn everyone_gets_out(wing: Wing, plan: [Guest?], guest: Guest) {
 
   if wing is :stairs(_, left, right) {
     (left_plan, right_plan) = (plan[..rooms_in(left)], plan[rooms_in(left)..])
-    prove plan == left_plan + right_plan
     everyone_gets_out(left, left_plan, guest)
     everyone_gets_out(right, right_plan, guest)
     queues.merging_keeps_everyone(leaving(left, left_plan), leaving(right, right_plan), guest)
