@@ -73,7 +73,9 @@ view Working() {
     >
       <Icon name={icons.eraser}/>
     </button>
-    <button aria-label="Ask the porter" data-tip="Get a hint" on.click={porter.ask()}><Icon name={icons.concierge_bell}/><span class="wide-only">"Ask the porter"</span></button>
+    <button aria-label="Ask the porter" data-tip="Get a hint" on.click={porter.ask()}>
+      <Icon name={icons.concierge_bell}/><span class="wide-only">"Ask the porter"</span>
+    </button>
     <button class="alarm" disabled={game.homeless > 0} on.click={replay.start()}>
       <Icon name={icons.bell_ring}/>"Sound the alarm"
     </button>
