@@ -1,5 +1,7 @@
 import test_tabs { css, open_blank_tab, open_tab }
 import ./playing
+import ./rules/setter
+import ./rules/venues { Venue }
 
 with test_tabs
 
@@ -10,6 +12,28 @@ test "the address picks the puzzle, and a bad one gets the first" {
     expect tab.texts(css("h2")) == ["The Two Slippers, night 1"]
     expect tab.address() == "/?hotel=slippers&night=1"
   }
+}
+
+// The rules' own tests run as native code, and the page as JavaScript.
+test "a link to any hotel opens the published puzzle, and its answer is accepted" {
+  set_time_limit(120s)
+  venue = Venue.all[each(0..Venue.all.size)]
+  night = setter.set(venue, 999_999)
+  clues = night.clues
+  tab = open_tab("/?hotel={venue.name}&night=999999")
+  expect tab.texts(css(".roll li")) == clues.roll.map(listed => "{listed?.title else "Smudged"}")
+  expect tab.texts(css(".statements p"))
+    == clues.statements.map(it => "{it.speaker.title}: {it.words(clues.hotel)}")
+
+  for room, sleeper in night.solution {
+    guest = sleeper else continue
+    tab.press_in(playing.spot("Room {clues.hotel.rooms[room].number}"), guest.initial())
+  }
+
+  playing.run_drill(tab)
+  expect playing.status(tab).starts_with("All present and correct!")
+  expect tab.texts(css(".ruling")).join("")
+    == "✓".repeat(clues.guests.size - venue.smudges + clues.statements.size)
 }
 
 test "the largest hotel fits a phone, with spots that a finger can hit" {

@@ -1,0 +1,50 @@
+// A link, a stamp and a sheet of saved marks each name a puzzle by its hotel and night alone. So
+// the puzzles that have been published must never change, and published.txt records a sample of
+// them. If this fails, mend the setter and leave the record as it is.
+import ./guests { Guest }
+import ./puzzle { Puzzle }
+import ./setter
+import ./statements { Statement }
+import ./venues { Venue }
+
+const record: [u8] = embed "published.txt"
+const nights = [1, 2, 3, 4, 5, 6, 7, 8, 365, 999_999]
+
+// Rooms and landings are in the order by which saved marks refer to them. A statement's wording is
+// left out, since that's free to improve.
+fn summary(night: Puzzle) -> Text {
+  building = night.clues.hotel
+  rooms = List.filled_by(building.rooms.size, room => {
+    "{building.rooms[room].number}{initial_or(night.solution[room], "-")}"
+  })
+
+  signs = building.landings.map(it => "{it.first.name} from {building.rooms[it.first_room].number}")
+  roll = night.clues.roll.map(listed => initial_or(listed, "?"))
+  said = night.clues.statements.map(shorthand)
+  "{rooms.join(" ")} | {signs.join(", ")} | {roll.join("")} | {said.join(", ")}"
+}
+
+fn initial_or(guest: Guest?, blank: Str) -> Text { guest?.initial() else blank }
+
+fn shorthand(statement: Statement) -> Text {
+  details: Text = match statement.memory {
+    :odd_number | :even_number | :nearest_room | :farthest_room | :beside_vacancy => ""
+    :on_floor(number) | :vacancies_in_corridor(number) | :last_on(number) => " {number}"
+    :next_door_to(other) | :same_corridor_as(other) | :higher_than(other) | :out_before(other) =>
+      " {other.initial()}"
+    :right_behind(other, landing) => " {other.initial()} {landing}"
+    :queue_of(size, landing) => " {size} {landing}"
+  }
+
+  "{statement.speaker.initial()} {statement.memory.name}{details}"
+}
+
+test "each night still has the puzzle that was published for it" {
+  set_time_limit(120s)
+  lines = record.utf8_lossy().lines().map(line => "{line}")
+  expect lines.size == Venue.all.size * nights.size
+
+  at = each(0..lines.size)
+  (venue, number) = (Venue.all[at / nights.size], nights[at % nights.size])
+  expect "{venue.name} {number} | {summary(setter.set(venue, number))}" == lines[at]
+}
