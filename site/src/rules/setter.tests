@@ -1,3 +1,5 @@
+import ./reader { Reader }
+
 // Tries every guest in every room, and so shares nothing with the search that the setter uses.
 fn count_answers(clues: Clues, edit plan: Plan, waiting: [Guest]) -> Int {
   guest = waiting.first() else return Int(clues.allow(plan))
@@ -38,3 +40,42 @@ test "a night's puzzle is always the same" (night: Int) {
 }
 
 expect set(:seagull, 1).solution != set(:seagull, 2).solution
+
+// Tells a reader only what the page shows: who's behind each door, and which way each sign points.
+fn reader_of(venue: Venue, building: Hotel, plan: Plan) -> Reader {
+  var doors = Map<Text, Int>(), left_first = List<Text>()
+  for room, sleeper in plan {
+    if sleeper is some(guest) { doors[guest.title] = building.rooms[room].number }
+  }
+
+  for at, landing in building.landings {
+    if landing.first == :left { left_first.push(building.landing_name(at)) }
+  }
+
+  Reader(venue, doors, left_first)
+}
+
+test "in every hotel, what's judged true is just what a reader of the words finds true" {
+  venue = Venue.all[each(0..Venue.all.size)]
+  var rng = random.new(0)
+  for _ in 0..200 {
+    building = Hotel(venue.wing(edit rng))
+    staying = rng.sample(Guest.all, building.rooms.size - venue.vacancies)
+    var plan: Plan = staying.map(guest => some(guest))
+    plan.grow_by(venue.vacancies, none)
+    rng.shuffle(edit plan)
+
+    (drill, player) = (building.drill(plan), reader_of(venue, building, plan))
+    for at, queue in drill.queues {
+      expect queue.map(guest => "{guest.title}") == player.queues[building.landing_name(at)]
+    }
+
+    clues = Clues { hotel: building, guests: staying, roll: [], statements: [] }
+    offered = true_statements(clues, drill, edit rng)
+    for guest in staying {
+      facts =
+        offered.filter(it => it.speaker == guest).map(it => "{it.words(building).cut('.').0}.")
+      expect facts.sorted() == player.truths(guest.title).sorted()
+    }
+  }
+}

@@ -48,3 +48,10 @@ test "the words name the right floor, number, guest and landing" {
   expect said(:right_behind(:dev, 0)) == "I was right behind Dev on the Rose Landing."
   expect said(:queue_of(4, 0)) == "Counting me, four of us queued on the Rose Landing."
 }
+
+// A shuffled plan seldom leaves a landing this empty, so the reader in setter.tests may not see it.
+test "a guest who queued alone says so" {
+  drill = sample.drill([:ada, :basil, :cleo, none, none, none, :dev, none])
+  expect Statement { speaker: :dev, memory: :queue_of(1, 0) }.holds(sample, drill)
+  expect said(:queue_of(1, 0)) == "I had the Rose Landing all to myself."
+}
