@@ -1,5 +1,7 @@
 import ./reader { Reader }
 
+pub fn every_memory(clues: Clues) -> List<Memory> { memories(clues) }
+
 // Tries every guest in every room, and so shares nothing with the search that the setter uses.
 fn count_answers(clues: Clues, edit plan: Plan, waiting: [Guest]) -> Int {
   guest = waiting.first() else return Int(clues.allow(plan))

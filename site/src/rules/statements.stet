@@ -94,7 +94,7 @@ fn Memory.words(self, hotel: Hotel) -> Text {
 
 table chatter(memory: Memory) -> List<Text> {
   :odd_number          => ["So was the wallpaper.", "It suited me.", "My astrologer insists."]
-  :even_number         => ["Unlike the mattress.", "I like things tidy.", "Unlike the floor."]
+  :even_number         => ["Unlike the mattress.", "I like things tidy.", "Unlike the carpet."]
   :nearest_room        => ["Such a draft.", "Clomp, clomp, all night."]
   :farthest_room       => ["Quite a hike.", "My cocoa came cold."]
   :beside_vacancy      => ["Bliss.", "So who was knocking?", "I practiced my oboe."]

@@ -1,4 +1,6 @@
 import ./hotel { sample, sample_plan }
+import ./setter
+import ./spots
 
 // The sample's corridors, nearest room first, are Ada, a vacancy and Basil; Cleo and Dev; and a
 // vacancy, Edith and Felix. The Rose Landing has Edith, Cleo, Felix and Dev.
@@ -54,4 +56,14 @@ test "a guest who queued alone says so" {
   drill = sample.drill([:ada, :basil, :cleo, none, none, none, :dev, none])
   expect Statement { speaker: :dev, memory: :queue_of(1, 0) }.holds(sample, drill)
   expect said(:queue_of(1, 0)) == "I had the Rose Landing all to myself."
+}
+
+test "chatter can't be mistaken for a second clue" {
+  clue_words = "floor room door corridor stairs landing queue vacant empty odd even left right"
+  for memory in setter.every_memory(spots.sample_clues) {
+    for remark in chatter(memory) {
+      plain = remark.lower_ascii().replace(".", "").replace(",", "").replace("?", "")
+      expect plain.words().list().filter(word => clue_words.words().list().has(word)) == []
+    }
+  }
 }
