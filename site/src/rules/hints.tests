@@ -1,3 +1,6 @@
+import random
+import ./hotel { Drill }
+import ./search
 import ./setter
 import ./venues { Venue }
 
@@ -33,4 +36,50 @@ test "a hint that takes two statements says whose they are" {
   ]
   expect Hint { reason: :follows_from(pair), spots: [:room(0)] }.words()
     .contains("from Ada and Dev.")
+}
+
+// Whether these statements leave just one thing that could be at the spot.
+fn is_settled(night: Puzzle, possible: [Drill], used: [Statement], spot: Spot) -> Bool {
+  answer = spot.truth(night.clues.hotel.drill(night.solution))
+  possible.all(drill => {
+    spot.truth(drill) == answer or used.any(it => not it.holds(night.clues.hotel, drill))
+  })
+}
+
+// Pencils in one spot of each hint until the plan is done. Returns the most statements in any hint.
+fn follow_hints(night: Puzzle, edit rng: random.Rng) -> Int {
+  clues = night.clues
+  truth = clues.hotel.drill(night.solution)
+  var work = Sheet(), most = 0
+  var possible =
+    search.plans(clues.hotel.wing, clues.guests, clues.roll).map(plan => clues.hotel.drill(plan))
+  while next(night, work) is some(hint) {
+    :follows_from(used) = hint.reason else panic("there's no mistake")
+    most = max(most, used.size)
+    for spot in hint.spots {
+      expect work.shown(clues, spot) is none
+      expect is_settled(night, possible, used, spot)
+      for spare in used {
+        expect not is_settled(night, possible, used.filter(it => it != spare), spot)
+      }
+    }
+
+    chosen = rng.choice(hint.spots) else panic("the hint has no spots")
+    work.put(chosen, chosen.truth(truth))
+    possible.retain(drill => chosen.truth(drill) == chosen.truth(truth))
+  }
+
+  most
+}
+
+test "a hint names enough statements to settle each of its spots, and none to spare" {
+  set_time_limit(120s)
+  var rng = random.new(0), most = 0
+  for venue in Venue.all {
+    for number in 1..=2 {
+      most = max(most, follow_hints(setter.set(venue, number), edit rng))
+    }
+  }
+
+  expect most == 2
 }
