@@ -15,6 +15,10 @@ pub live hint: Hint? = @given.map(it => {
   }
 })
 
+// A deduction may rest on any of the marks that were there when the porter was asked.
+live has_lost_a_mark =
+  @sheet_when_asked.marks.any((spot, mark) => game.sheet.marks.get(spot) != mark)
+
 pub fn ask() {
   hand.let_go()
   @given = hints.next(game.puzzle, game.sheet)
@@ -37,7 +41,8 @@ pub fn accept() {
 // alarm.
 task leave_when_done {
   run while @hint is some(advice)
-    and (advice.spots.is_empty() or (advice.reason != :mistake and game.homeless == 0))
+    and (advice.spots.is_empty()
+      or (advice.reason != :mistake and (@has_lost_a_mark or game.homeless == 0)))
 
   dismiss()
 }

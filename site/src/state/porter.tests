@@ -49,3 +49,40 @@ test "a player who ignores a hint and fills every room is offered the alarm" {
   house(tab, true_rooms)
   expect tab.is_enabled("Sound the alarm")
 }
+
+test "a hint is withdrawn when a mark that it rested on goes" {
+  tab = open_tab(seagull)
+  tab.click(spot("Room 203"))
+  tab.click(spot("Room 205"))
+  tab.click("Ask the porter")
+
+  // Both vacancies are marked, and that's all that puts Edith in 204.
+  expect tab.is_visible(css(".hinted[data-spot='Room 204']"))
+  place(tab, "Hana", "Street 3")
+  expect tab.is_visible(css(".hinted[data-spot='Room 204']"))
+  tab.press_in(spot("Room 205"), each("delete", "k"))
+  expect tab.count(css(".hinted")) == 0 and tab.is_visible("Ask the porter")
+}
+
+test "one mistake still glows after another is mended" {
+  tab = open_tab(seagull)
+  tab.click(spot("Room 201"))
+  tab.click(spot("Room 204"))
+  tab.click("Ask the porter")
+  expect status(tab) == "The porter coughs: the 2 glowing spots can't be right."
+  tab.click(spot("Room 201"))
+  expect tab.name_of(css(".spot.hinted")) == "Room 204: vacant"
+}
+
+test "a hint of two statements highlights both" {
+  tab = open_tab("/?hotel=seagull&night=7")
+  for _ in 0..3 {
+    tab.click("Ask the porter")
+    tab.click("Show me")
+  }
+
+  tab.click("Ask the porter")
+  expect status(tab)
+    == "Put together the highlighted statements from Dev and Gus. They settle the 2 glowing spots."
+  expect tab.texts(css(".statements .hinted b")) == ["Dev:", "Gus:"]
+}
