@@ -137,7 +137,10 @@ fn Reader.about_queues(self, me: Text) -> List<Text> {
       continue
     }
 
-    if place > 0 { said.push("I was right behind {queue[place - 1]} on the {landing}.") }
+    if place > 0 {
+      said.push("I was right behind {queue[place - 1]} on the {landing}.")
+    }
+
     if place == queue.size - 1 { said.push("I was last in the queue on the {landing}.") }
     if queue.size == 1 {
       said.push("I had the {landing} all to myself.")
