@@ -17,8 +17,14 @@ pub fn Sheet.new() -> Sheet { Sheet { marks: Map() } }
 // A guest who's already somewhere in the same row leaves that spot.
 pub fn Sheet.put(edit self, spot: Spot, mark: Mark) {
   claim @marks.get(spot) == mark
-  claim every other, kept in old @marks {
-    if other != spot and (kept != mark or not other.shares_row(spot)) { @marks.get(other) == kept }
+  claim every other: Spot {
+    if other != spot {
+      if mark != :nobody and other.shares_row(spot) and (old @marks).get(other) == mark {
+        not @marks.has(other)
+      } else {
+        @marks.get(other) == (old @marks).get(other)
+      }
+    }
   }
 
   if mark != :nobody {
@@ -28,10 +34,24 @@ pub fn Sheet.put(edit self, spot: Spot, mark: Mark) {
   @marks[spot] = mark
 }
 
-pub fn Sheet.rub_out(edit self, spot: Spot) { @marks.retain((other, _) => other != spot) }
+pub fn Sheet.rub_out(edit self, spot: Spot) {
+  claim not @marks.has(spot)
+  claim every other: Spot {
+    other == spot or @marks.get(other) == (old @marks).get(other)
+  }
+
+  @marks.retain((other, _) => other != spot)
+}
 
 // Exchanges what two spots of one row have.
 pub fn Sheet.swap(edit self, from: Spot, to: Spot) {
+  claim @marks.get(to) == (old @marks).get(from) and @marks.get(from) == (old @marks).get(to)
+  claim if from.shares_row(to) {
+    every other: Spot {
+      other == from or other == to or @marks.get(other) == (old @marks).get(other)
+    }
+  }
+
   moved: Mark? = @marks.get(from)
   displaced: Mark? = @marks.get(to)
   @rub_out(from)
@@ -51,10 +71,21 @@ pub fn Sheet.guest_at(self, clues: Clues, spot: Spot) -> Guest? {
 
 // A room that's been left blank counts as vacant.
 pub fn Sheet.plan(self, clues: Clues) -> Plan {
+  claim result.size == clues.hotel.rooms.size
+  claim every room in 0..result.size {
+    every guest: Guest {
+      (result[room] == guest) == (@marks.get(:room(room)) == :guest(guest))
+    }
+  }
+
   List.filled_by(clues.hotel.rooms.size, room => @guest_at(clues, :room(room)))
 }
 
 // Where a guest has been penciled in, in the same row as `beside`.
 pub fn Sheet.find(self, guest: Guest, beside: Spot) -> Spot? {
+  claim every spot: Spot {
+    (result == spot) == (spot.shares_row(beside) and @marks.get(spot) == :guest(guest))
+  }
+
   @marks.keys().first_where(spot => spot.shares_row(beside) and @marks[spot] == :guest(guest))
 }

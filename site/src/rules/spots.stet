@@ -14,6 +14,9 @@ pub Mark is Json
 
 // A guest can be in one of the rooms, and in one place of each queue. Each of those is a row.
 pub fn Spot.shares_row(self, other: Spot) -> Bool {
+  claim if self is :room(_) { result == (other is :room(_)) }
+  claim if self is :queue(mine, _) { result == (other is :queue(theirs, _) and theirs == mine) }
+
   match (self, other) {
     (:room(_), :room(_)) => true
     (:queue(mine, _), :queue(theirs, _)) => mine == theirs
