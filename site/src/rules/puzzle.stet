@@ -8,7 +8,7 @@ import ./wings { Plan, leaving, rooms_in }
 pub data Clues { hotel: Hotel, guests: List<Guest>, roll: Roll, statements: List<Statement> }
 
 // Whether every guest has exactly one room, and no stranger has any.
-fn houses_everyone(plan: [Guest?], guests: [Guest]) -> Bool {
+pub fn houses_everyone(plan: [Guest?], guests: [Guest]) -> Bool {
   claim result == every guest: Guest {
     plan.count_of(some(guest)) == guests.count_of(guest) and guests.count_of(guest) <= 1
   }
@@ -26,6 +26,12 @@ fn houses_everyone(plan: [Guest?], guests: [Guest]) -> Bool {
 
 // This judges both a new puzzle and the player's answer.
 pub fn Clues.allow(self, plan: Plan) -> Bool {
+  claim result
+    == (plan.size == @hotel.rooms.size
+      and houses_everyone(plan, @guests)
+      and search.agrees(@roll, leaving(@hotel.wing, plan))
+      and every statement in @statements { statement.holds(@hotel, @hotel.drill(plan)) })
+
   plan.size == @hotel.wing.room_count()
     and houses_everyone(plan, @guests)
     and search.agrees(@roll, @hotel.wing.queue(plan))

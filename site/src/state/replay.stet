@@ -20,14 +20,10 @@ pub live outcome: Verdict? = if @is_over { @showing?.outcome } else { none }
 pub live is_triumph = @outcome?.is_solved == true
 
 pub fn start() {
-  if game.homeless > 0 { return }
+  ruling = verdict.judge(game.puzzle, game.plan) else return
   hand.let_go()
   drill = game.clues.hotel.drill(game.plan)
-  @showing = Showing {
-    drill,
-    film: Film(game.clues.hotel, game.scene, drill),
-    outcome: verdict.judge(game.puzzle, drill),
-  }
+  @showing = Showing { drill, film: Film(game.clues.hotel, game.scene, drill), outcome: ruling }
 
   @time = 0
   @is_paused = false
