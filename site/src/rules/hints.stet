@@ -1,17 +1,65 @@
 // A hint says where to look, and leaves the answer to the player.
 import ./deduction { Inquiry }
 import ./guests { Guest }
-import ./puzzle { Puzzle }
+import ./hotel { Drill }
+import ./puzzle { Clues, Puzzle }
+import ./search
 import ./sheet { Sheet }
 import ./spots { Spot }
 import ./statements { Statement }
+import ./wings { Plan, leaving, rooms_in }
 
 // The spots are either wrong, or blank and settled by these statements and what's already known.
 pub type Reason = mistake | follows_from(List<Statement>)
 pub data Hint { reason: Reason, spots: List<Spot> }
 
-// Returns none if the plan is already right.
+// Whether someone who knew only the list, these marks and these statements could believe that the
+// night went like this.
+pub spec fn is_possible(drill: Drill, clues: Clues, work: Sheet, heard: [Statement]) -> Bool {
+  drill.plan.size == rooms_in(clues.hotel.wing)
+    and search.completes(leaving(clues.hotel.wing, drill.plan), clues.guests, clues.roll)
+    and every spot, mark in work.marks { spot.truth(drill) returns _ and spot.truth(drill) == mark }
+    and every statement in heard {
+      statement.holds(clues.hotel, drill) returns _ and statement.holds(clues.hotel, drill)
+    }
+}
+
 pub fn next(night: Puzzle, work: Sheet) -> Hint? {
+  claim (result is none) == (work.plan(night.clues) == night.solution)
+  claim if result is some(hint) { not hint.spots.is_empty() }
+
+  // If any marks are wrong, the hint is about just those.
+  spec answer = night.clues.hotel.drill(night.solution)
+  claim if result is some(hint) {
+    every spot: Spot {
+      (hint.reason == :mistake and hint.spots.has(spot))
+        == (work.marks.get(spot) is some(mark) and mark != spot.truth(answer))
+    }
+  }
+
+  // Otherwise it's about blank spots, and at most two of the night's statements.
+  claim if result is some(hint) and hint.reason is :follows_from(used) {
+    used.size <= 2
+      and every statement in used { night.clues.statements.has(statement) }
+      and every spot in hint.spots { not work.marks.has(spot) }
+  }
+
+  // Those leave the true plan possible, and every plan that they leave agrees with it at the spots.
+  claim if result is some(hint) and hint.reason is :follows_from(used) {
+    is_possible(answer, night.clues, work, used)
+  }
+
+  claim if result is some(hint) and hint.reason is :follows_from(used) {
+    every plan: Plan {
+      if plan.size == night.solution.size {
+        if night.clues.hotel.drill(plan) returns rival
+            and is_possible(rival, night.clues, work, used) {
+          every spot in hint.spots { spot.truth(rival) == spot.truth(answer) }
+        }
+      }
+    }
+  }
+
   if work.plan(night.clues) == night.solution { return none }
   drill = night.clues.hotel.drill(night.solution)
   wrong = work.marks.keys().filter(spot => work.marks[spot] != spot.truth(drill))
@@ -22,15 +70,36 @@ pub fn next(night: Puzzle, work: Sheet) -> Hint? {
   var usable = List.filled_by(night.clues.statements.size, at => at)
   usable.sort_by(at => -(night.clues.statements[at].landing() else -1))
   inquiry = Inquiry(night.clues)
-  step = inquiry.next_step(inquiry.doubt(work.marks), usable)
-    else panic("every puzzle is set to be solved in steps")
-  Hint {
-    reason: :follows_from(step.statements.map(at => night.clues.statements[at])),
-    spots: step.spots.map(at => inquiry.spots[at]),
+  doubt = inquiry.doubt(work.marks)
+  step = inquiry.next_step(doubt, usable) else panic("every puzzle is set to be solved in steps")
+  cited = step.statements.map(at => night.clues.statements[at])
+
+  prove every at, story in inquiry.stories {
+    if is_possible(story.drill, night.clues, work, cited) {
+      every spot in step.spots {
+        story.marks[spot] == inquiry.stories[step.example].marks[spot]
+      }
+    }
+  } by {
+    prove doubt.stories.has(at)
+    prove every statement in step.statements { story.truths[statement] }
   }
+
+  // The true night is one of those stories.
+  proof puzzle.everyone_is_outside_once(night.clues, night.solution)
+  prove is_possible(drill, night.clues, work, cited)
+  prove any story in inquiry.stories { story.drill == drill }
+
+  Hint { reason: :follows_from(cited), spots: step.spots.map(at => inquiry.spots[at]) }
 }
 
 pub fn Hint.apply(self, night: Puzzle, edit work: Sheet) {
+  // The porter never writes a wrong mark.
+  spec answer = night.clues.hotel.drill(night.solution)
+  claim every spot, mark in work.marks {
+    (old work).marks.get(spot) == mark or (@spots.has(spot) and mark == spot.truth(answer))
+  }
+
   drill = night.clues.hotel.drill(night.solution)
   for spot in @spots {
     if @reason == :mistake { work.rub_out(spot) } else { work.put(spot, spot.truth(drill)) }
