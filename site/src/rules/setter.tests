@@ -43,6 +43,19 @@ test "a night's puzzle is always the same" (night: Int) {
 
 expect set(:seagull, 1).solution != set(:seagull, 2).solution
 
+// Any signs, guests and plan, with a full list and no statements. It's far quicker than a puzzle.
+pub fn shuffled_night(venue: Venue, edit rng: random.Rng) -> (Clues, Drill) {
+  building = Hotel(venue.wing(edit rng))
+  staying = rng.sample(Guest.all, building.rooms.size - venue.vacancies)
+  var plan: Plan = staying.map(guest => some(guest))
+  plan.grow_by(venue.vacancies, none)
+  rng.shuffle(edit plan)
+
+  drill = building.drill(plan)
+  roll = drill.queues[building.street()].map(guest => some(guest))
+  (Clues { hotel: building, guests: staying, roll, statements: [] }, drill)
+}
+
 // Tells a reader only what the page shows: who's behind each door, and which way each sign points.
 fn reader_of(venue: Venue, building: Hotel, plan: Plan) -> Reader {
   var doors = Map<Text, Int>(), left_first = List<Text>()
@@ -61,20 +74,15 @@ test "in every hotel, what's judged true is just what a reader of the words find
   venue = Venue.all[each(0..Venue.all.size)]
   var rng = random.new(0)
   for _ in 0..200 {
-    building = Hotel(venue.wing(edit rng))
-    staying = rng.sample(Guest.all, building.rooms.size - venue.vacancies)
-    var plan: Plan = staying.map(guest => some(guest))
-    plan.grow_by(venue.vacancies, none)
-    rng.shuffle(edit plan)
-
-    (drill, player) = (building.drill(plan), reader_of(venue, building, plan))
+    (clues, drill) = shuffled_night(venue, edit rng)
+    building = clues.hotel
+    player = reader_of(venue, building, drill.plan)
     for at, queue in drill.queues {
       expect queue.map(guest => "{guest.title}") == player.queues[building.landing_name(at)]
     }
 
-    clues = Clues { hotel: building, guests: staying, roll: [], statements: [] }
     offered = true_statements(clues, drill, edit rng)
-    for guest in staying {
+    for guest in clues.guests {
       facts =
         offered.filter(it => it.speaker == guest).map(it => "{it.words(building).cut('.').0}.")
       expect facts.sorted() == player.truths(guest.title).sorted()

@@ -15,10 +15,21 @@ pub fn line(clues: Clues, work: Sheet, landing: Int) -> List<Guest?> {
 
 // How many of `size` guests could have come from the left, given the space on each side.
 pub fn left_sizes(clues: Clues, landing: Int, size: Int) -> List<Int> {
+  spec left_space = spots.along(clues, clues.hotel.landings[landing].left).size
+  spec right_space = spots.along(clues, clues.hotel.landings[landing].right).size
+  claim every from_left: Int {
+    result.has(from_left) == (0 <= from_left <= left_space and 0 <= size - from_left <= right_space)
+  }
+
   stairs = clues.hotel.landings[landing]
   fewest = max(0, size - spots.along(clues, stairs.right).size)
   most = min(size, spots.along(clues, stairs.left).size)
-  List.filled_by(most - fewest + 1, more => fewest + more)
+  sizes = List.filled_by(most - fewest + 1, more => fewest + more)
+  prove every from_left in fewest..=most { sizes.has(from_left) } by {
+    prove sizes[from_left - fewest] == from_left
+  }
+
+  sizes
 }
 
 pub fn send_up(clues: Clues, edit work: Sheet, landing: Int, left_size: Int) {
