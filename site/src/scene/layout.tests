@@ -1,3 +1,4 @@
+import random
 import ../rules/setter
 import ../rules/spots { sample_clues }
 import ../rules/venues { Venue }
@@ -16,6 +17,25 @@ test "in every hotel, each spot and stairhead has its own part of the picture" {
   for at, room in clues.hotel.rooms {
     next = clues.hotel.rooms.find_where(other => other.number == room.number + 1) else continue
     expect layout.spots[:room(at)].left < layout.spots[:room(next)].left
+  }
+}
+
+test "in every hotel, each queue is drawn on its own side and floor, in order from the stairs" {
+  var rng = random.new(0)
+  (clues, _) = setter.shuffled_night(Venue.all[each(0..Venue.all.size)], edit rng)
+  layout = Layout(clues)
+  for at, landing in clues.hotel.landings {
+    head = layout.stairheads[at]
+    left = spots.along(clues, landing.left).map(spot => layout.spots[spot])
+    right = spots.along(clues, landing.right).map(spot => layout.spots[spot])
+    row = left.reversed() + [head] + right
+    for i in 1..row.size {
+      expect row[i - 1].right() == row[i].left and row[i - 1].bottom() == row[i].bottom()
+    }
+  }
+
+  for at, room in clues.hotel.rooms {
+    expect layout.spots[:room(at)].bottom() == -(room.number / 100) * floor_height
   }
 }
 
