@@ -1,6 +1,7 @@
 // The puzzle that's open, and the player's work on it.
 import router
 import extra/undo
+import ../rules/puzzle { houses_everyone }
 import ../rules/setter
 import ../rules/sheet { Sheet }
 import ../rules/venues { Night, NightNumber, Venue }
@@ -19,6 +20,10 @@ pub var history = undo.History<Sheet>.new()
 
 pub live plan = @sheet.plan(@clues)
 pub live homeless = @clues.guests.count(guest => not @plan.has(guest))
+
+// However the marks got there, the alarm is offered just when the clerk has a verdict to give.
+tested claim (@homeless == 0) == houses_everyone(@plan, @clues.guests)
+tested claim every spot, mark in @sheet.marks { spot.accepts(@clues, mark) }
 
 pub fn night_in_address() -> Night? {
   venue = try Venue.from_name(try router.query("hotel"))

@@ -1,5 +1,5 @@
 import test_tabs { css, open_blank_tab, open_tab }
-import ../playing { house, marks, place, rooms, run_drill, seagull, true_rooms }
+import ../playing { house, marks, place, rooms, run_drill, seagull, spot, true_rooms }
 
 with test_tabs
 
@@ -48,6 +48,50 @@ test "saved marks that don't belong in the puzzle are dropped" {
   )
   tab.visit(seagull)
   expect rooms(tab) == "blank Dev blank blank blank blank blank blank"
+}
+
+test "a register that was saved by the first release still reads the same" {
+  tab = open_blank_tab()
+  night = `{"venue":"seagull","number":1}`
+  saved_marks = `[[{"room":2},"nobody"],[{"queue":[0,1]},{"guest":"hana"}]]`
+  tab.store(
+    :local,
+    "roll-call",
+    `{"latest":`
+      + night
+      + `,"solved":[`
+      + night
+      + `],"sheets":[[`
+      + night
+      + ","
+      + saved_marks
+      + "]]}",
+  )
+  tab.visit("/")
+  expect tab.address() == seagull and tab.is_visible(css(".stamp"))
+  expect marks(tab, "Room", [203]) == "vacant" and marks(tab, "Rose Landing", [2]) == "Hana"
+}
+
+test "saved marks can't put a listed guest, or nobody, in a smudge" {
+  tab = open_blank_tab()
+  saved_marks = `[[{"queue":[1,2]},{"guest":"ada"}],[{"queue":[1,5]},"nobody"],[{"queue":[1,9]},"nobody"],[{"room":2},"nobody"]]`
+  tab.store(
+    :local,
+    "roll-call",
+    `{"sheets":[[{"venue":"seagull","number":1},` + saved_marks + "]]}",
+  )
+  tab.visit(seagull)
+  expect marks(tab, "Street", [3, 6]) == "blank blank" and marks(tab, "Room", [203]) == "vacant"
+}
+
+test "two tabs on different nights keep their marks apart" {
+  (one, two) = (open_tab(seagull), open_tab("/?hotel=seagull&night=2"))
+  one.press_in(spot("Room 101"), "a")
+  two.press_in(spot("Room 102"), "a")
+  one.press_in(spot("Room 103"), "b")
+  for tab in [one, two] { tab.reload() }
+  expect marks(one, "Room", [101, 102, 103]) == "Ada blank Basil"
+  expect marks(two, "Room", [101, 102, 103]) == "blank Ada blank"
 }
 
 test "the game goes on when nothing can be saved" {
