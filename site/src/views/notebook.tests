@@ -37,3 +37,12 @@ test "the help's example takes turns until the left runs out" {
   tab.click("Got it")
   expect tab.count(css("dialog")) == 0
 }
+
+// A player learns the rules from nowhere else. If this is reworded, check it against README.md.
+test "the fire notice gives the rules that the drill follows" {
+  expect open_tab("/").texts(css(".fire-notice li")) == [
+    "Leave your corridor nearest room to the stairs first. A vacant room leaves no gap.",
+    "Where two queues meet, take turns. The green sign points at the side that starts.",
+    "When one queue runs out, the other continues. No overtaking.",
+  ]
+}
