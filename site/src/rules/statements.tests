@@ -67,3 +67,13 @@ test "chatter can't be mistaken for a second clue" {
     }
   }
 }
+
+test "a statement is about just the guests and the landing that its words name" {
+  for memory in setter.every_memory(spots.sample_clues) {
+    statement = Statement { speaker: :ada, memory }
+    expect (statement.landing() == 0) == said(memory).contains("Rose Landing")
+    for guest in Guest.all {
+      expect statement.mentions(guest) == (guest == :ada or said(memory).contains(guest.title))
+    }
+  }
+}

@@ -26,3 +26,17 @@ test "Escape and Undo each empty the hand" {
   tab.press(each("escape", "ctrl+z"))
   expect not tab.is_visible("Never mind")
 }
+
+test "the arrows go left and up too, and stop at the edge" {
+  tab = open_tab(seagull)
+  tab.press_in(spot("Rose Landing 3"), "up")
+  expect tab.is_focused(spot("Room 204"))
+  for _ in 0..4 { tab.press("left") }
+  expect tab.is_focused(spot("Room 201"))
+}
+
+test "the keys redo what was undone" {
+  tab = open_tab(seagull)
+  for key in ["d", "ctrl+z", "ctrl+shift+z"] { tab.press_in(spot("Room 201"), key) }
+  expect marks(tab, "Room", [201]) == "Dev"
+}

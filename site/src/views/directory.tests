@@ -1,4 +1,4 @@
-import test_tabs { css, open_tab }
+import test_tabs { css, open_tab, wait }
 import ../playing { house, marks, place, run_drill, seagull, spot, status, true_rooms }
 
 with test_tabs
@@ -33,4 +33,15 @@ test "a solved night is counted once, and isn't offered again" {
   tab.click("Hotels")
   tab.click("Another night here")
   expect tab.texts(css("h2")) == ["The Seagull, night 3"]
+}
+
+test "leaving in the middle of a winning replay doesn't stamp the next night" {
+  tab = open_tab(seagull)
+  tab.set_frame_rate(5)
+  house(tab, true_rooms)
+  tab.click("Sound the alarm")
+  tab.click("Hotels")
+  tab.click("Another night here")
+  wait(15s)
+  expect status(tab).starts_with("Pick a guest") and not tab.is_visible(css(".stamp"))
 }
