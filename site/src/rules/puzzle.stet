@@ -59,6 +59,7 @@ pub fn Puzzle.of(take clues: Clues, take solution: Plan) -> Puzzle? {
   prove every plan: Plan {
     if clues.allow(plan) returns true { candidates.has(plan) }
   } by {
+    // A plan that fits brings out just these guests, and the search tries each order of them.
     everyone_is_outside_once(clues, plan)
   }
 
@@ -73,6 +74,7 @@ pub proof fn everyone_is_outside_once(clues: Clues, plan: Plan) {
   claim is_permutation(outside, clues.guests)
   claim every guest in clues.guests { outside.count_of(guest) == 1 }
 
+  // A guest is outside as many times as they have a room.
   prove every guest: Guest { outside.count_of(guest) == clues.guests.count_of(guest) } by {
     wings.everyone_gets_out(clues.hotel.wing, plan, guest)
   }

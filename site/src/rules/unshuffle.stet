@@ -25,9 +25,7 @@ pub fn left_sizes(clues: Clues, landing: Int, size: Int) -> List<Int> {
   fewest = max(0, size - spots.along(clues, stairs.right).size)
   most = min(size, spots.along(clues, stairs.left).size)
   sizes = List.filled_by(most - fewest + 1, more => fewest + more)
-  prove every from_left in fewest..=most { sizes.has(from_left) } by {
-    prove sizes[from_left - fewest] == from_left
-  }
+  prove every from_left in fewest..=most { sizes.has(from_left) }
 
   sizes
 }
