@@ -31,41 +31,63 @@ are kept in the browser. Ticks on statements and the undo history last until you
 3. Merging never changes the order within a queue.
 4. Every guest appears outside exactly once.
 5. The clues distinguish the placement of the vacancies from every other.
+6. A statement means what its words say, and the chatter after it is never a clue.
+7. What a hint names is enough to settle its spots. It's withdrawn if a mark that was there when it
+   was given is changed or rubbed out, unless it's pointing out mistakes.
+8. A night's puzzle never changes, since links and saved marks refer to it.
 
 Rule 5 is taken to mean that exactly one plan fits the clues. The list alone can never do that, since
 any placement of the vacancies can give any order outside. That's why the guests also make statements.
 
 ## What's proved
 
-These hold for hotels of any shape, for calls that return.
+These hold for hotels of any shape that have stairs. They're about calls that return: nothing proves
+that the code never panics, or that the setter ever finishes.
 
-- Rules 1 to 4, for the code that works out the queue that leaves a hotel or any wing of it
-  (`queues.stet`, `wings.stet`).
-- Rule 5 is checked each time that a puzzle is set, and the check is proved to miss no rival plan
-  (`search.stet`). So no `Puzzle` has a second answer (`puzzle.stet`), and the verdict is "solved" for
-  the true plan and no other (`verdict.stet`). Here "fits" is as the code judges a statement.
-- Splitting a queue gives two that merge back into it.
-- The player's marks never have a guest in two rooms, or twice in one queue (`sheet.stet`).
+- **The drill** keeps rules 1 to 4 (`queues.stet`, `wings.stet`). So do the queues that the replay, the
+  statements and the verdict are given: each landing has its two sides merged by its sign, and the
+  street has every sleeper once (`hotel.stet`).
+- **A puzzle** has no second answer (`puzzle.stet`). Rule 5 is checked each time that one is set, and
+  the check is proved to miss no rival plan (`search.stet`).
+- **The verdict** is "solved" for the true plan and no other, and is given just when every guest has
+  one room and no stranger has any. It crosses exactly the lines and statements that the plan
+  contradicts. "Not quite" always has a crossed clue, and "solved" has none (`verdict.stet`).
+- **A hint** is given unless the rooms are already right. If any marks are wrong, it points to just
+  those. Otherwise it names at most two of the night's statements, and every plan that fits them, the
+  list and the marks has the true answer at its spots. "Show me" never writes a wrong mark
+  (`hints.stet`).
+- **The player's marks** never have a guest in two rooms, or twice in one queue. Writing, rubbing out
+  and swapping within a row change no other spot, except that a guest leaves their old one in that
+  row. The plan that's read from them has just the guests who are penciled in rooms (`sheet.stet`).
+- **Splitting a queue** gives two that merge back into it (`wings.stet`), and the splits on offer are
+  just those that fit the places on each side (`unshuffle.stet`).
+
+In all of these, a statement is true if `Statement.holds` says so, and what's at a spot is what
+`Spot.truth` says. Those two are only tested. No proof covers state/, scene/ or views/, so it's also
+only tested that the page passes the rules the right values, and shows their answers.
 
 ## What's only tested
 
-- That the code judges each statement as its words say, including the room numbers, and which rooms
-  feed each landing.
-- That a puzzle is found for a night, and can be solved using at most two statements at a time.
-  Small puzzles are also checked by trying every guest in every room.
-- The hints, penciling in a split queue, the clues that a wrong plan is said to contradict, the
-  replay's movements, saving, and all that the page draws and does.
+- **Rule 6,** along with the rooms' numbers, floors and corridors. `reader.tests` works out every
+  true sentence from hand-written floor plans, and is compared with the code on 200 plans in each hotel.
+- **Rule 7,** after the hint has been given: that it goes when a mark does. Also that it names no
+  statement to spare.
+- **Rule 8,** for ten nights in each hotel, which `published.txt` records. If that test fails, mend
+  the setter and not the record. The browser is checked on one of those nights in each hotel.
+- That a puzzle is found for a night, and can be solved using at most two statements at a time, so
+  that the porter finds a hint. Small puzzles are also checked by trying every guest in every room.
+- That the alarm is offered just when there's a verdict to give, and that only a smudge in the street
+  is written on. These are tested after each event of the page's tests (`game.stet`).
+- Penciling in a split queue, the replay's movements, saving, and all that the page draws and does.
 
 ## The code
 
 | In site/src | What it has |
 |-|-|
-| rules/ | The drill, the clues, the solver and the setter, with all the claims |
+| rules/ | The drill, the clues, the solver and the setter, with all the proved claims |
 | scene/ | Where things go in the picture, and where each guest is at each moment of a replay |
 | state/ | The page's vars, and what changes them |
 | views/ | The HTML and SVG, each file with its own styles |
-
-A change to the setter changes the puzzles that links and saved marks refer to.
 
 The page uses Stet's look, dialog, tooltips, shortcuts, icons, undo, and the drag helper from
 extra/sortable. It leaves these parts:
