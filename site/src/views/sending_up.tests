@@ -42,3 +42,23 @@ test "a queue that's all crossed out can be looked at, and canceling changes not
   tab.click("Cancel")
   expect marks(tab, "Room", [201]) == "Dev"
 }
+
+test "dealing a smudge back leaves the guest who was already penciled in there" {
+  tab = open_tab(seagull)
+  place(tab, "Basil", "Room 103")
+  place(tab, "Hana", "Rose Landing 2")
+  tab.click("Send the Street queue back up")
+  tab.click("3 left, 3 right")
+  tab.click("Pencil it in")
+  expect marks(tab, "Room", [101, 102, 103]) == "Kofi Ada Basil"
+  expect marks(tab, "Rose Landing", [1, 2, 3]) == "Edith Hana Dev"
+}
+
+test "a guest who needs one vacant room leaves the next one marked" {
+  tab = open_tab(seagull)
+  for title in ["Room 102", "Room 103"] { tab.click(spot(title)) }
+  tab.click("Send the Street queue back up")
+  tab.click("4 left, 2 right")
+  tab.click("Pencil it in")
+  expect marks(tab, "Room", [101, 102, 103]) == "Kofi Ada vacant"
+}
