@@ -32,22 +32,28 @@ pub fn left_sizes(clues: Clues, landing: Int, size: Int) -> List<Int> {
 
 pub fn send_up(clues: Clues, edit work: Sheet, landing: Int, left_size: Int) {
   stairs = clues.hotel.landings[landing]
-  (left, right) = wings.send_back(line(clues, work, landing), stairs.first, left_size)
-  fill(clues, edit work, stairs.left, left)
-  fill(clues, edit work, stairs.right, right)
+  merged = line(clues, work, landing)
+  (left, right) = wings.send_back(merged, stairs.first, left_size)
+  fill(clues, edit work, stairs.left, left, merged)
+  fill(clues, edit work, stairs.right, right, merged)
 }
 
 // A corridor keeps the player's vacancies, as long as they leave enough rooms.
-fn fill(clues: Clues, edit work: Sheet, source: Source, queue: [Guest?]) {
+fn fill(clues: Clues, edit work: Sheet, source: Source, queue: [Guest?], merged: [Guest?]) {
   places = spots.along(clues, source)
   uncrossed = places.filter(spot => work.marks.get(spot) != :nobody)
   usable = if source is :corridor(_) and uncrossed.size >= queue.size { uncrossed } else { places }
   for at, spot in usable {
-    work.rub_out(spot)
-    if at < queue.size {
-      if queue[at] is some(guest) { work.put(spot, :guest(guest)) }
+    if queue.get(at) is some(some(guest)) {
+      work.put(spot, :guest(guest))
+    } else if at < queue.size {
+      // Someone unknown could be anyone who has no other place in the merged queue.
+      could_be_them = work.guest_at(clues, spot) is some(guess) and not merged.has(guess)
+      if not could_be_them { work.rub_out(spot) }
     } else if source is :landing(_) {
       work.put(spot, :nobody)
+    } else if uncrossed.has(spot) {
+      work.rub_out(spot)
     }
   }
 }

@@ -71,7 +71,7 @@ view Splitter(landing: Int, on.close) {
     if landing != game.clues.hotel.street() and @line.has(none) {
       "A blank place counts as someone unknown. If this queue was shorter, cross out its last places first. "
     }
-    "In a corridor, guests take the nearest rooms that you haven't marked vacant."
+    "In a corridor, guests take the nearest rooms that you haven't marked vacant, unless that leaves too few."
   </p>
   <footer class="row">
     <button class="end" on.click={on.close()}>"Cancel"</button>
