@@ -1,4 +1,4 @@
-import test_tabs { css, open_blank_tab, open_tab }
+import test_tabs { BrowserTab, css, open_blank_tab, open_tab }
 import ../playing { house, marks, place, rooms, run_drill, seagull, spot, true_rooms }
 
 with test_tabs
@@ -99,4 +99,22 @@ test "the game goes on when nothing can be saved" {
   tab.set_storage_full(true)
   house(tab, true_rooms)
   expect rooms(tab) == "Dev Hana blank Edith blank Kofi Ada Basil"
+}
+
+// Takes steps in another tab, while this one is frozen or in the back/forward cache, and so doesn't
+// hear what's saved.
+fn behind_its_back(tab: BrowserTab, steps: fn(BrowserTab)) {
+  other = open_blank_tab(browser: "other")
+  other.store(:local, "roll-call", tab.stored(:local, "roll-call"))
+  other.visit(tab.address())
+  steps(other)
+  tab.store(:local, "roll-call", other.stored(:local, "roll-call"), is_heard: false)
+}
+
+test "a tab that missed another's save doesn't write over it" {
+  tab = open_tab(seagull)
+  behind_its_back(tab, other => place(other, "Hana", "Room 202"))
+  place(tab, "Dev", "Room 201")
+  tab.reload()
+  expect marks(tab, "Room", [201, 202]) == "Dev Hana"
 }
