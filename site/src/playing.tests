@@ -49,3 +49,37 @@ pub fn run_drill(tab: BrowserTab) {
   tab.click("Sound the alarm")
   tab.click("Skip to the end")
 }
+
+// Leaves Dev in 201, with a step to undo and one to redo.
+pub fn make_a_start(tab: BrowserTab) {
+  tab.press_in(spot("Room 201"), "d")
+  tab.press_in(spot("Room 101"), "k")
+  tab.press("ctrl+z")
+}
+
+// Each way to change the marks after that start, and what it leaves in rooms 201, 203 and 101.
+pub table Move | leaves: Str {
+  write | "Dev Edith blank"
+  cross | "Dev vacant blank"
+  swap | "blank Dev blank"
+  rub_out | "blank blank blank"
+  clear | "blank blank blank"
+  undo | "blank blank blank"
+  redo | "Dev blank Kofi"
+  deal | "Dev blank Kofi"
+  follow_hint | "Dev blank blank"
+}
+
+pub fn Move.make(self, tab: BrowserTab) {
+  match self {
+    :write => tab.press_in(spot("Room 203"), "e")
+    :cross => tab.click(spot("Room 203"))
+    :swap => for title in ["Room 201", "Room 203"] { tab.click(spot(title)) }
+    :rub_out => tab.press_in(spot("Room 201"), "delete")
+    :clear => tab.click("Rub out everything")
+    :undo => tab.click("Undo")
+    :redo => tab.click("Redo")
+    :deal => for label in ["Send the Street queue back up", "Pencil it in"] { tab.click(label) }
+    :follow_hint => for label in ["Ask the porter", "Show me"] { tab.click(label) }
+  }
+}

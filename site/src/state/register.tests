@@ -1,5 +1,5 @@
 import test_tabs { BrowserTab, css, open_blank_tab, open_tab }
-import ../playing { house, marks, place, rooms, run_drill, seagull, spot, true_rooms }
+import ../playing { Move, house, marks, place, rooms, run_drill, seagull, spot, true_rooms }
 
 with test_tabs
 
@@ -117,4 +117,32 @@ test "a tab that missed another's save doesn't write over it" {
   place(tab, "Dev", "Room 201")
   tab.reload()
   expect marks(tab, "Room", [201, 202]) == "Dev Hana"
+}
+
+test "however a tab that missed a save changes its marks, both tabs' work is shown and kept" {
+  set_time_limit(120s)
+  tab = open_tab(seagull)
+  playing.make_a_start(tab)
+  behind_its_back(tab, other => {
+    other.press_in(spot("Room 202"), "h")
+    other.press_in(spot("Room 205"), "x")
+  })
+
+  move = Move.all[each(0..Move.all.size)]
+  move.make(tab)
+  for _ in 0..2 {
+    expect marks(tab, "Room", [202, 205]) == "Hana vacant"
+    expect marks(tab, "Room", [201, 203, 101]) == move.leaves
+    tab.reload()
+  }
+}
+
+test "a guest whom two tabs put in different rooms has just the later one" {
+  tab = open_tab(seagull)
+  behind_its_back(tab, other => other.press_in(spot("Room 202"), "d"))
+  tab.press_in(spot("Room 201"), "d")
+  expect marks(tab, "Room", [201, 202]) == "Dev blank"
+  tab.press("delete")
+  tab.reload()
+  expect marks(tab, "Room", [201, 202]) == "blank blank"
 }
