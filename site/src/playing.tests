@@ -59,15 +59,15 @@ pub fn make_a_start(tab: BrowserTab) {
 
 // Each way to change the marks after that start, and what it leaves in rooms 201, 203 and 101.
 pub table Move | leaves: Str {
-  write | "Dev Edith blank"
-  cross | "Dev vacant blank"
-  swap | "blank Dev blank"
-  rub_out | "blank blank blank"
-  clear | "blank blank blank"
-  undo | "blank blank blank"
-  redo | "Dev blank Kofi"
-  deal | "Dev blank Kofi"
-  follow_hint | "Dev blank blank"
+  write        | "Dev Edith blank"
+  cross        | "Dev vacant blank"
+  swap         | "blank Dev blank"
+  rub_out      | "blank blank blank"
+  clear        | "blank blank blank"
+  undo         | "blank blank blank"
+  redo         | "Dev blank Kofi"
+  deal         | "Dev blank Kofi"
+  follow_hint  | "Dev blank blank"
 }
 
 pub fn Move.make(self, tab: BrowserTab) {

@@ -60,6 +60,37 @@ pub fn Sheet.swap(edit self, from: Spot, to: Spot) {
   if displaced is some(mark) { @put(from, mark) }
 }
 
+// Makes the change that turned `before` into `after`, on a sheet that may have other work on it.
+pub fn Sheet.repeat_change(edit self, before: Sheet, after: Sheet) {
+  claim every spot: Spot {
+    if before.marks.get(spot) != after.marks.get(spot) { @marks.get(spot) == after.marks.get(spot) }
+  }
+
+  // The other work stays, unless it's a guest who has been put somewhere else in that row.
+  claim every spot: Spot {
+    if before.marks.get(spot) == after.marks.get(spot)
+        and @marks.get(spot) != (old @marks).get(spot) {
+      not @marks.has(spot) and any other, mark in after.marks {
+        other.shares_row(spot)
+          and mark != :nobody
+          and (old @marks).get(spot) == mark
+          and before.marks.get(other) != mark
+      }
+    }
+  }
+
+  @marks.retain((spot, _) => after.marks.has(spot) or not before.marks.has(spot))
+  for spot, mark in after.marks {
+    invariant every done: Spot {
+      if not _rest.has(done) and before.marks.get(done) != after.marks.get(done) {
+        @marks.get(done) == after.marks.get(done)
+      }
+    }
+
+    if before.marks.get(spot) != mark { @put(spot, mark) }
+  }
+}
+
 // What shows at a spot, whether it's in the clerk's ink or the player's pencil.
 pub fn Sheet.shown(self, clues: Clues, spot: Spot) -> Mark? {
   if spot.listed(clues) is some(guest) { Mark.guest(guest) } else { @marks.get(spot) }

@@ -38,21 +38,24 @@ pub fn open(wanted: Night) {
 }
 
 pub fn change(make_change: fn(edit Sheet)) {
+  before = copy @sheet
   @history.change(edit @sheet, make_change)
-  save()
+  save_since(before)
 }
 
 pub fn clear() { change(it => it = Sheet()) }
 
 pub fn undo_change() {
-  if @history.undo(edit @sheet) { save() }
+  before = copy @sheet
+  if @history.undo(edit @sheet) { save_since(before) }
 }
 
 pub fn redo_change() {
-  if @history.redo(edit @sheet) { save() }
+  before = copy @sheet
+  if @history.redo(edit @sheet) { save_since(before) }
 }
 
-fn save() { register.save_sheet(@night, @sheet) }
+fn save_since(before: Sheet) { register.save_change(@night, @clues, before, @sheet) }
 
 task remember_night {
   restart on @night

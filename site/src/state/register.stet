@@ -33,10 +33,12 @@ pub fn unsolved_after(night: Night) -> Night {
   first_unsolved(night.venue, from: night.following().number)
 }
 
+pub fn sheet_for(night: Night, clues: Clues) -> Sheet { @saved.value.sheet(night, clues) }
+
 // Saved marks may have been edited by hand, so any that don't belong in this puzzle are left out.
-pub fn sheet_for(night: Night, clues: Clues) -> Sheet {
+fn Register.sheet(self, night: Night, clues: Clues) -> Sheet {
   var work = Sheet()
-  marks = @saved.value.sheets.get(night) else return work
+  marks = @sheets.get(night) else return work
   known_spots = spots.all(clues)
   for spot, mark in marks {
     if mark is :guest(guest) and not clues.guests.has(guest) { continue }
@@ -46,7 +48,15 @@ pub fn sheet_for(night: Night, clues: Clues) -> Sheet {
   work
 }
 
-pub fn save_sheet(night: Night, work: Sheet) { @saved.change(it => it.sheets[night] = work.marks) }
+// A tab that was asleep may have missed another's saves, so it saves only what it has changed.
+pub fn save_change(night: Night, clues: Clues, before: Sheet, after: Sheet) {
+  @saved.change(it => {
+    var newest = it.sheet(night, clues)
+    newest.repeat_change(before, after)
+    it.sheets[night] = newest.marks
+  })
+}
+
 pub fn save_visit(night: Night) { @saved.change(it => it.latest = night) }
 
 pub fn save_solved(night: Night) {

@@ -99,6 +99,12 @@ test "the game goes on when nothing can be saved" {
   tab.set_storage_full(true)
   house(tab, true_rooms)
   expect rooms(tab) == "Dev Hana blank Edith blank Kofi Ada Basil"
+
+  // The first save that works has the changes of those that didn't.
+  tab.set_storage_full(false)
+  tab.click(spot("Room 203"))
+  tab.reload()
+  expect rooms(tab) == "Dev Hana vacant Edith blank Kofi Ada Basil"
 }
 
 // Takes steps in another tab, while this one is frozen or in the back/forward cache, and so doesn't
