@@ -46,3 +46,11 @@ test "the fire notice gives the rules that the drill follows" {
     "When one queue runs out, the other continues. No overtaking.",
   ]
 }
+
+test "a statement stays ticked off through a reload" {
+  tab = open_tab(playing.seagull)
+  statement = "Dev: I was last in the queue on the Rose Landing."
+  tab.click(statement)
+  tab.reload()
+  expect tab.is_checked(statement)
+}
