@@ -1,4 +1,4 @@
-import test_tabs { css, open_tab }
+import test_tabs { BrowserTab, css, open_tab }
 import ../playing { spot, status }
 
 with test_tabs
@@ -53,4 +53,36 @@ test "a statement stays ticked off through a reload" {
   tab.click(statement)
   tab.reload()
   expect tab.is_checked(statement)
+}
+
+// All that a player can make on a night's page.
+fn handiwork(tab: BrowserTab) -> List<Text> {
+  [
+    playing.rooms(tab),
+    playing.marks(tab, "Rose Landing", [1, 2, 3, 4, 5]),
+    playing.marks(tab, "Street", [1, 2, 3, 4, 5, 6]),
+    tab.texts(css(".statements label:has(:checked) p")).join(" "),
+  ]
+}
+
+test "all that a player makes stays with its own night, however they leave and come back" {
+  set_time_limit(120s)
+  tab = open_tab("/?hotel=seagull&night=2")
+  untouched = handiwork(tab)
+  tab.visit(playing.seagull)
+  for title in ["Room 202", "Rose Landing 2", "Street 3"] { tab.press_in(spot(title), "h") }
+  for title in ["Room 203", "Rose Landing 5"] { tab.press_in(spot(title), "x") }
+  for row in [1, 2, 3, 1] { tab.click(css(".statements li:nth-child({row}) input")) }
+  expect tab.texts(css(".statements label:has(:checked) b")) == ["Dev:", "Edith:"]
+  made = handiwork(tab)
+
+  tab.click("Hotels")
+  tab.click("Another night here")
+  expect handiwork(tab) == untouched
+  tab.back()
+  expect handiwork(tab) == made
+  tab.reload()
+  expect handiwork(tab) == made
+  tab.close()
+  expect handiwork(open_tab("/")) == made
 }
