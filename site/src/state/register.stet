@@ -10,6 +10,8 @@ data Register {
   latest: Night = Night { venue: :slippers, number: 1 },
   solved: List<Night> = [],
   sheets: Map<Night, Map<Spot, Mark>> = Map(),
+  // The statements that are ticked off, by their places in the night's list of them.
+  ticks: Map<Night, List<Int>> = Map(),
 }
 
 Register is Json
@@ -54,6 +56,18 @@ pub fn save_change(night: Night, clues: Clues, before: Sheet, after: Sheet) {
     var newest = it.sheet(night, clues)
     newest.repeat_change(before, after)
     it.sheets[night] = newest.marks
+  })
+}
+
+pub fn is_ticked(night: Night, statement: Int) -> Bool {
+  @saved.value.ticks.get(night) is some(ticked) and ticked.has(statement)
+}
+
+pub fn save_tick(night: Night, statement: Int, is_wanted: Bool) {
+  @saved.change(it => {
+    edit ticked = it.ticks.get_or_insert(night, [])
+    ticked.retain(other => other != statement)
+    if is_wanted { ticked.push(statement) }
   })
 }
 

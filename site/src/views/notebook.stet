@@ -40,8 +40,8 @@ pub view Notebook() {
     </ol>
     <h3>"What they remember"</h3>
     <ul class="statements">
-      for statement in clues.statements key statement {
-        <Testimony statement={statement}/>
+      for at, statement in clues.statements key statement {
+        <Testimony statement={statement} at={at}/>
       }
     </ul>
     if register.is_solved(game.night) { <p class="stamp">"All accounted for"</p> }
@@ -49,9 +49,7 @@ pub view Notebook() {
   </aside>
 }
 
-view Testimony(statement: Statement) {
-  var is_ticked_off = false
-
+view Testimony(statement: Statement, at: Int) {
   <li
     class.hinted={porter.hint?.reason is some(:follows_from(used)) and used.has(statement)}
     class.traced={hand.held is some(held) and statement.mentions(held.guest)}
@@ -62,7 +60,12 @@ view Testimony(statement: Statement) {
       if replay.outcome is some(outcome) {
         <Ruling is_right={not outcome.objections.has(statement)}/>
       } else {
-        <input type="checkbox" data-tip="Tick off" checked={edit @is_ticked_off}/>
+        <input
+          type="checkbox"
+          data-tip="Tick off"
+          checked={register.is_ticked(game.night, at)}
+          on.change={register.save_tick(game.night, at, checked)}
+        />
       }
     </label>
   </li>
