@@ -1,0 +1,21 @@
+import test_tabs { open_tab }
+import ../playing { house, place, seagull, spot, status, true_rooms }
+
+with test_tabs
+
+test "the porter doesn't go on approving a plan that has been rubbed out" {
+  tab = open_tab(seagull)
+  house(tab, true_rooms)
+  tab.click("Ask the porter")
+  tab.click("Rub out everything")
+  expect status(tab).starts_with("Pick a guest")
+}
+
+test "a guest can't be rubbed out of a room that another tab has given to someone else" {
+  (one, two) = (open_tab(seagull), open_tab(seagull))
+  place(one, "Dev", "Room 201")
+  one.click(spot("Room 201"))
+  expect one.is_visible("Rub out")
+  place(two, "Hana", "Room 201")
+  expect status(one) == "5 guests still need a room."
+}
