@@ -1,5 +1,5 @@
 import test_tabs { open_tab }
-import ../playing { house, place, seagull, spot, status, true_rooms }
+import ../playing { Move, house, place, seagull, spot, status, true_rooms }
 
 with test_tabs
 
@@ -18,4 +18,17 @@ test "a guest can't be rubbed out of a room that another tab has given to someon
   expect one.is_visible("Rub out")
   place(two, "Hana", "Room 201")
   expect status(one) == "5 guests still need a room."
+}
+
+test "however the marks change, the desk then says what it would of a fresh visit" {
+  set_time_limit(120s)
+  tab = open_tab(seagull)
+  playing.make_a_start(tab)
+  tab.click(spot("Street 3"))
+  expect status(tab).starts_with("Somebody stood there.")
+
+  Move.all[each(0..Move.all.size)].make(tab)
+  said = status(tab)
+  tab.reload()
+  expect said == status(tab)
 }
