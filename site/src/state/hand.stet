@@ -69,3 +69,10 @@ pub fn toggle_nobody(spot: Spot) {
     game.change(sheet => sheet.put(spot, :nobody))
   }
 }
+
+// A refusal, and where a guest was picked up, are about the marks as they were at the time.
+task let_go_when_marks_change {
+  restart on game.sheet
+
+  let_go()
+}
