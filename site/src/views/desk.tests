@@ -32,3 +32,10 @@ test "however the marks change, the desk then says what it would of a fresh visi
   tab.reload()
   expect said == status(tab)
 }
+
+test "a refused move is explained while a hint is up" {
+  tab = open_tab(seagull)
+  tab.click("Ask the porter")
+  place(tab, "Ada", "Street 3")
+  expect status(tab).contains("The clerk's list doesn't allow Ada there.")
+}
