@@ -39,3 +39,18 @@ test "a refused move is explained while a hint is up" {
   place(tab, "Ada", "Street 3")
   expect status(tab).contains("The clerk's list doesn't allow Ada there.")
 }
+
+test "each refusal is given in the same words with either kind of hint, and the hint stays" {
+  set_time_limit(120s)
+  tab = open_tab(seagull)
+  if each(false, true) { tab.click(spot("Room 201")) }
+  for key in ["a", "x"] {
+    tab.press_in(spot("Street 3"), key)
+    refusal = status(tab)
+    tab.click("Ask the porter")
+    hint = status(tab)
+    tab.press_in(spot("Street 3"), key)
+    expect status(tab) == "{refusal} {hint}"
+    tab.click("Thank you")
+  }
+}
