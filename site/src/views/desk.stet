@@ -34,7 +34,10 @@ view Holding(held: Held) {
 }
 
 view Advice(hint: Hint) {
-  <p role="status">{hint.words()}</p>
+  <p role="status">
+    if hand.refusal is some(reason) { "{reason} " }
+    {hint.words()}
+  </p>
   <div class="row">
     <button on.click={porter.accept()}>
       if hint.reason == :mistake { "Rub out" } else { "Show me" }
