@@ -76,3 +76,10 @@ test "picking up a guest lights up the statements that mention them" {
   tab.click("Unlisted: Hana")
   expect tab.texts(css(".statements .traced p")) == ["Dev: Hana was on my corridor. We nodded."]
 }
+
+test "a guest who's put back on their own line of the list isn't refused" {
+  tab = open_tab(seagull)
+  place(tab, "Edith", "Room 204")
+  tab.drag(spot("Room 204"), spot("Street 1"))
+  expect status(tab) == "5 guests still need a room."
+}
