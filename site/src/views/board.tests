@@ -83,3 +83,15 @@ test "a guest who's put back on their own line of the list isn't refused" {
   tab.drag(spot("Room 204"), spot("Street 1"))
   expect status(tab) == "5 guests still need a room."
 }
+
+test "the desk says that the list doesn't allow a guest just when it doesn't" {
+  set_time_limit(120s)
+  tab = open_tab(seagull)
+  allowed: List<Text> = ["e", "k", "bh", "a", "d", "bh"]
+  for at, initials in allowed {
+    for key in ["a", "b", "d", "e", "h", "k"] {
+      tab.press_in(spot("Street {at + 1}"), key)
+      expect status(tab).contains("doesn't allow") != initials.contains(key)
+    }
+  }
+}
