@@ -43,7 +43,7 @@ pub fn press(spot: Spot) {
 pub fn put_down(spot: Spot) {
   Held { guest, from } = copy @held else return
   let_go()
-  if from == spot { return }
+  if game.sheet.guest_at(game.clues, spot) == guest { return }
 
   if not spot.accepts(game.clues, :guest(guest)) {
     refuse("The clerk's list doesn't allow {guest.title} there.")
