@@ -1,4 +1,4 @@
-import test_tabs { css, open_tab }
+import test_tabs { BrowserTab, css, open_tab }
 import ../playing { house, marks, place, seagull, spot, status, true_rooms }
 
 with test_tabs
@@ -85,4 +85,21 @@ test "a hint of two statements highlights both" {
   expect status(tab)
     == "Put together the highlighted statements from Dev and Gus. They settle the 2 glowing spots."
   expect tab.texts(css(".statements .hinted b")) == ["Dev:", "Gus:"]
+}
+
+// Whether the middle of a glowing spot is on a phone's screen.
+fn shows_a_glow(tab: BrowserTab) -> Bool {
+  tab.bounding_boxes(css(".spot.hinted")).any(box => {
+    0.0 < box.x + box.width / 2.0 < 360.0 and 0.0 < box.y + box.height / 2.0 < 740.0
+  })
+}
+
+test "on a phone, a mistake at the far end of a wide hotel is brought into sight" {
+  tab = open_tab("/?hotel=gables&night=1")
+  tab.resize(360, 740)
+  tab.press_in(spot("Room 201"), "h")
+  tab.reload()
+  tab.click("Ask the porter")
+  expect status(tab) == "The porter coughs: the glowing spot can't be right."
+  expect shows_a_glow(tab)
 }
