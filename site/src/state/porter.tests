@@ -103,3 +103,24 @@ test "on a phone, a mistake at the far end of a wide hotel is brought into sight
   expect status(tab) == "The porter coughs: the glowing spot can't be right."
   expect shows_a_glow(tab)
 }
+
+test "on a phone, one of a hint's spots is in sight for as long as any is left" {
+  set_time_limit(120s)
+  tab = open_tab("/?hotel=gables&night=1")
+  tab.resize(360, 740)
+  for number in [201, 210] {
+    tab.press_in(spot("Room {number}"), if number == 201 { "h" } else { "f" })
+  }
+
+  tab.click("Ask the porter")
+  for number in [201, 210] {
+    expect shows_a_glow(tab)
+    tab.press_in(spot("Room {number}"), "delete")
+  }
+
+  while tab.is_disabled("Sound the alarm") {
+    tab.click("Ask the porter")
+    expect shows_a_glow(tab)
+    tab.click("Show me")
+  }
+}
