@@ -12,9 +12,20 @@ import ./fittings { Door, Outline }
 import ./overlay { Overlay }
 import ./sending_up { StairsButton }
 
+live first_hinted: Spot? = porter.hint?.spots.first()
+
 pub view Board() {
   live in_reading_order = game.scene.spots.keys()
     .sorted_by(spot => (game.scene.spots[spot].top, game.scene.spots[spot].left))
+
+  // On a phone, the spots of a hint may all have been scrolled out of sight.
+  task show_hint {
+    restart on @first_hinted
+
+    if @first_hinted is none { return }
+    await next_draw()
+    Window.scroll_into_view("first-hinted")
+  }
 
   for spot in @in_reading_order key spot { <SpotButton spot={spot}/> }
 
@@ -39,6 +50,7 @@ view SpotButton(spot: Spot) {
 
   <Overlay area={area}>
     <button
+      id={if @first_hinted == spot { "first-hinted" }}
       class="plain spot"
       class.outside={@is_outside}
       class.penciled={@is_outside and spot.listed(game.clues) is none}
