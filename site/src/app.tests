@@ -25,11 +25,7 @@ test "a link to any hotel opens the published puzzle, and its answer is accepted
   expect tab.texts(css(".statements p"))
     == clues.statements.map(it => "{it.speaker.title}: {it.words(clues.hotel)}")
 
-  for room, sleeper in night.solution {
-    guest = sleeper else continue
-    tab.press_in(playing.spot("Room {clues.hotel.rooms[room].number}"), guest.initial())
-  }
-
+  playing.solve(tab, night)
   playing.run_drill(tab)
   expect playing.status(tab).starts_with("All present and correct!")
   expect tab.texts(css(".ruling")).join("")

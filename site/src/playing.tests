@@ -1,5 +1,6 @@
 // Steps that the page tests share.
 import test_tabs { BrowserTab, css }
+import ./rules/puzzle { Puzzle }
 
 // Most tests play this night, which was solved by hand.
 //
@@ -44,6 +45,13 @@ pub fn house(tab: BrowserTab, numbers: [Int]) {
 }
 
 pub const true_rooms = [201, 202, 204, 101, 102, 103]
+
+pub fn solve(tab: BrowserTab, night: Puzzle) {
+  for room, sleeper in night.solution {
+    guest = sleeper else continue
+    tab.press_in(spot("Room {night.clues.hotel.rooms[room].number}"), guest.initial())
+  }
+}
 
 pub fn run_drill(tab: BrowserTab) {
   tab.click("Sound the alarm")
