@@ -73,7 +73,7 @@ dialog::backdrop { background: #100f2e99; backdrop-filter: none; }
 
 /* On a narrow screen, everything is in one column, and the page scrolls. */
 @media (max-width: 60rem) {
-  .game { grid-template: "masthead" "stage" "desk" "notebook" 1fr / minmax(0, 1fr); height: auto; min-height: 100dvh; }
+  .game { grid-template: "masthead" "stage" "desk" "onward" "notebook" 1fr / minmax(0, 1fr); height: auto; min-height: 100dvh; }
   .masthead h1 { font-size: 1.25rem; }
   .game .notebook { border-left: none; }
 }

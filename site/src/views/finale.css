@@ -6,7 +6,12 @@
   place-self: end center;
   z-index: 1;
   justify-content: center;
-  padding-bottom: 1.25rem;
+  padding-bottom: min(1.25rem, 2vh);
+}
+
+/* On a narrow screen the links may wrap, and the road isn't deep enough for that. */
+@media (max-width: 60rem) {
+  .onward { grid-area: onward; }
 }
 
 @media (prefers-reduced-motion: no-preference) {
