@@ -137,6 +137,19 @@ pub fn Hotel.drill(self, take plan: Plan) -> Drill {
     wings.everyone_gets_out(@wing, result.plan, guest)
   }
 
+  // Nor is anyone on a landing more often than they have a room.
+  claim every at, landing in @landings {
+    every guest: Guest {
+      result.queues[at].count_of(guest) <= result.plan.count_of(some(guest))
+    }
+  } by {
+    wings.everyone_gets_out(
+      landing.wing,
+      result.plan[landing.first_room..landing.first_room + rooms_in(landing.wing)],
+      guest,
+    )
+  }
+
   // On every landing, the two queues that feed it have taken turns, starting with the posted side.
   claim every at, landing in @landings {
     (left, right) = (waiting(result, landing.left), waiting(result, landing.right))
