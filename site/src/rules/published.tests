@@ -1,6 +1,8 @@
 // A link, a stamp and a sheet of saved marks each name a puzzle by its hotel and night alone. So
 // the puzzles that have been published must never change, and published.txt records a sample of
 // them. If this fails, mend the setter and leave the record as it is.
+import codec
+import sha256
 import ./guests { Guest }
 import ./puzzle { Puzzle }
 import ./setter
@@ -47,4 +49,25 @@ test "each night still has the puzzle that was published for it" {
   at = each(0..lines.size)
   (venue, number) = (Venue.all[at / nights.size], nights[at % nights.size])
   expect "{venue.name} {number} | {summary(setter.set(venue, number))}" == lines[at]
+}
+
+// The rare nights have the fewest and the most statements of a hotel's first thousand or more.
+data Sample { first_nights: Int, rare_nights: List<Int>, digest: Text }
+
+table wider_sample(venue: Venue) -> Sample {
+  :slippers  => Sample { first_nights: 2000, rare_nights: [19, 5], digest: "23647001c476" }
+  :seagull   => Sample { first_nights: 1000, rare_nights: [21, 13253], digest: "3ac225b8d227" }
+  :marmalade => Sample { first_nights: 500, rare_nights: [275, 1203], digest: "ec45c44b58c6" }
+  :gables    => Sample { first_nights: 200, rare_nights: [344, 2115], digest: "eb4349ca7ac7" }
+  :corkscrew => Sample { first_nights: 100, rare_nights: [1726, 335], digest: "3b323a5b701f" }
+  :insomnia  => Sample { first_nights: 12, rare_nights: [30, 375], digest: "6094f67db807" }
+}
+
+test "many more nights, and some rare ones, still have the puzzles that were published" {
+  set_time_limit(120s)
+  venue = Venue.all[each(0..Venue.all.size)]
+  sample = wider_sample(venue)
+  numbers = List.filled_by(sample.first_nights, at => at + 1) + sample.rare_nights
+  summaries = numbers.map(number => summary(setter.set(venue, number))).join("\n")
+  expect codec.hex(sha256.sha256(summaries)[..6]) == sample.digest
 }
