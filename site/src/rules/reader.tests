@@ -84,6 +84,13 @@ fn Reader.line_up(edit self, side: Str, is_left: Bool) -> List<Text> {
 
 fn Reader.sleeper(self, door: Int) -> Text? { @doors.keys().first_where(it => @doors[it] == door) }
 
+// Who's at a place such as "Room 203" or "Rose Landing 2".
+pub fn Reader.who_is_at(self, title: Str) -> Text? {
+  (place, some(digits)) = title.cut_last(' ') else panic("no number")
+  number = digits.to_int() else panic("no number")
+  if place == "Room" { @sleeper(number) } else { @queues[place].get(number - 1) }
+}
+
 // Everything that this guest could truthfully say.
 pub fn Reader.truths(self, me: Text) -> List<Text> {
   @about_my_room(me) + @about_others(me) + @about_queues(me)

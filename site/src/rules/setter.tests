@@ -1,4 +1,5 @@
 import ./reader { Reader }
+import ./spots
 
 pub fn every_memory(clues: Clues) -> List<Memory> { memories(clues) }
 
@@ -79,6 +80,11 @@ test "in every hotel, what's judged true is just what a reader of the words find
     player = reader_of(venue, building, drill.plan)
     for at, queue in drill.queues {
       expect queue.map(guest => "{guest.title}") == player.queues[building.landing_name(at)]
+    }
+
+    for spot in spots.all(clues) {
+      name: Text? = if spot.truth(drill) is :guest(guest) { guest.title } else { none }
+      expect name == player.who_is_at(spot.title(clues))
     }
 
     offered = true_statements(clues, drill, edit rng)
