@@ -133,34 +133,16 @@ pub fn Hint.apply(self, night: Puzzle, edit work: Sheet) {
     }
 
     // Writing a guest in their true place can't take them from another true one.
-    prove every other: Spot { not is_twice_in_row(drill, spot, other) } by {
-      nobody_is_twice_in_row(night, drill, spot, other)
+    prove every other: Spot {
+      if other != spot
+          and other.shares_row(spot)
+          and other.truth(drill) returns mark
+          and spot.truth(drill) returns written {
+        mark == :nobody or mark != written
+      }
     }
 
     if @reason == :mistake { work.rub_out(spot) } else { work.put(spot, spot.truth(drill)) }
-  }
-}
-
-spec fn is_twice_in_row(drill: Drill, one: Spot, other: Spot) -> Bool {
-  one != other
-    and one.shares_row(other)
-    and one.truth(drill) returns _
-    and other.truth(drill) returns _
-    and one.truth(drill) == other.truth(drill)
-    and one.truth(drill) != :nobody
-}
-
-proof fn nobody_is_twice_in_row(night: Puzzle, drill: Drill, one: Spot, other: Spot) {
-  require night.clues.hotel.drill(night.solution) returns _
-    and night.clues.hotel.drill(night.solution) == drill
-  claim not is_twice_in_row(drill, one, other)
-
-  if is_twice_in_row(drill, one, other) and one.truth(drill) is :guest(guest) {
-    prove drill.plan.count_of(some(guest)) <= 1
-    if (one, other) is (:room(a), :room(b)) { count_of_repeated(drill.plan, min(a, b), max(a, b)) }
-    if (one, other) is (:queue(landing, a), :queue(_, b)) {
-      count_of_repeated(drill.queues[landing], min(a, b), max(a, b))
-    }
   }
 }
 
