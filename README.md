@@ -11,17 +11,38 @@ the guests recall, work out who slept where and which rooms were vacant.
 
 It's written in Stet, whose pages are experimental. It has only been tried in Chromium.
 
+## Questions for the owner
+
+The spec doesn't settle these. Each says what the page does today, and the alternative.
+
+- **Should "Rub out everything" ask first?** Undo brings the marks back, but not after a reload, a
+  visit to another night or another tab's change. It could ask, or the undo history could be saved.
+- **Should a hotel reopen at the night that was left half done?** The list of hotels offers another
+  hotel's first unsolved night. A later night's marks are kept, but it takes a link, Back or "Another
+  night here" to find them.
+- **Should dealing a queue move guests who are already in a corridor in the right order?** They take
+  the nearest rooms that aren't marked vacant, as the dialog says, so a right room is lost if the
+  vacancy before it was left blank. They could be left where they are.
+- **Should part of an unreadable save be rescued?** One unknown guest or hotel in it, from a hand edit
+  or a later version, silently starts the player afresh. The old text is kept as `roll-call.unread`,
+  which nothing reads. Saving each night by itself would limit the loss to that night.
+- **Should a tab recover from a full storage by itself?** It does, unless another tab saves first.
+  Then it goes on warning that it can't save, and a reload loses its unsaved marks. Saving each night
+  by itself would make that rarer too.
+
 ## Playing
 
 - Choose a guest and then a door, or drag them there. Choose a door with nobody in hand to mark it
   vacant. By keyboard, use the arrows, a guest's initial, X and Delete.
 - Each landing has a scratch queue. Choose a stairway to deal the queue below it back to its two sides.
+  That replaces the marks there, except that someone unknown leaves a guest who could be them.
 - **Ask the porter** for a hint. He points to a mistake, or to the statements that settle something next.
 - **Sound the alarm** to watch your plan come downstairs, and see which clues it fits.
 
 There are six hotels, of 6 to 14 rooms. Each sets a puzzle from the night's number, which is in the
-address, so a link shares it. The largest takes about a second to set. Your marks and solved nights
-are kept in the browser. Ticks on statements and the undo history last until you leave the puzzle.
+address, so a link shares it. The largest takes about a second to set. Your marks, ticks and solved
+nights are kept in the browser, and shared by its tabs. The undo history lasts until you leave the
+puzzle, or another tab changes it.
 
 ## The rules
 
@@ -54,17 +75,19 @@ that the code never panics, or that the setter ever finishes.
   contradicts. "Not quite" always has a crossed clue, and "solved" has none (`verdict.stet`).
 - **A hint** is given unless the rooms are already right. If any marks are wrong, it points to just
   those. Otherwise it names at most two of the night's statements, and every plan that fits them, the
-  list and the marks has the true answer at its spots. "Show me" never writes a wrong mark
-  (`hints.stet`).
+  list and the marks has the true answer at its spots. "Show me" answers each of those spots, writes no
+  wrong mark and loses no right one. "Rub out" clears just the hint's spots (`hints.stet`).
 - **The player's marks** never have a guest in two rooms, or twice in one queue. Writing, rubbing out
   and swapping within a row change no other spot, except that a guest leaves their old one in that
-  row. The plan that's read from them has just the guests who are penciled in rooms (`sheet.stet`).
+  row. The plan that's read from them has just the guests who are penciled in rooms. Repeating one
+  tab's change on another's sheet makes that change, and keeps the other marks with the same exception
+  (`sheet.stet`).
 - **Splitting a queue** gives two that merge back into it (`wings.stet`), and the splits on offer are
   just those that fit the places on each side (`unshuffle.stet`).
 
 In all of these, a statement is true if `Statement.holds` says so, and what's at a spot is what
-`Spot.truth` says. Those two are only tested. No proof covers state/, scene/ or views/, so it's also
-only tested that the page passes the rules the right values, and shows their answers.
+`Spot.truth` says. Those two are only tested, against the reader below. No proof covers state/, scene/
+or views/, so it's also only tested that the page passes the rules the right values, and shows their answers.
 
 ## What's only tested
 
@@ -72,8 +95,9 @@ only tested that the page passes the rules the right values, and shows their ans
   true sentence from hand-written floor plans, and is compared with the code on 200 plans in each hotel.
 - **Rule 7,** after the hint has been given: that it goes when a mark does. Also that it names no
   statement to spare.
-- **Rule 8,** for ten nights in each hotel, which `published.txt` records. If that test fails, mend
-  the setter and not the record. The browser is checked on one of those nights in each hotel.
+- **Rule 8,** for ten nights in each hotel, which `published.txt` records, and by digest for about 3,800
+  in all, of which 14 are in the largest. A change to rarer nights could still pass. If those tests
+  fail, mend the setter and not the record. The browser is checked on one night in each hotel.
 - That a puzzle is found for a night, and can be solved using at most two statements at a time, so
   that the porter finds a hint. Small puzzles are also checked by trying every guest in every room.
 - That the alarm is offered just when there's a verdict to give, and that only a smudge in the street
@@ -95,5 +119,6 @@ extra/sortable. It leaves these parts:
 - **Sortable's lists,** which close up their gaps and move a row. Here the gaps are the puzzle, and a
   guest is copied from one queue to the next.
 - **Zoomable,** which takes drags, double clicks and the arrow keys, all of which the board needs. On
-  a phone, a wide hotel scrolls sideways.
+  a phone, a wide hotel scrolls sideways. It scrolls to a hint by itself, but not during a drag or a
+  replay.
 - **Toasts,** since a hint or a verdict should stay for as long as it's being thought about.
