@@ -1,4 +1,4 @@
-import test_tabs { css, open_tab }
+import test_tabs { BrowserTab, css, open_tab }
 import ../playing { marks, place, rooms, seagull, spot }
 
 with test_tabs
@@ -61,4 +61,42 @@ test "a guest who needs one vacant room leaves the next one marked" {
   tab.click("4 left, 2 right")
   tab.click("Pencil it in")
   expect marks(tab, "Room", [101, 102, 103]) == "Kofi Ada vacant"
+}
+
+// Pencils these initials on the Rose Landing, where a space is a blank, and crosses out the rest.
+fn pencil_landing(tab: BrowserTab, initials: Str) {
+  for at in 0..5 {
+    key = initials.pad_end(5, fill: 'x')[at..at + 1]
+    if key != " " { tab.press_in(spot("Rose Landing {at + 1}"), key) }
+  }
+}
+
+fn deal_landing(tab: BrowserTab, split: Str) {
+  tab.click("Send the Rose Landing queue back up")
+  tab.click(split)
+  tab.click("Pencil it in")
+}
+
+test "the true split leaves Edith in her room, whether or not she's on the landing" {
+  set_time_limit(120s)
+  tab = open_tab(seagull)
+  pencil_landing(tab, each("ehd", " hd"))
+  place(tab, "Edith", "Room 204")
+  deal_landing(tab, "2 left, 1 right")
+  expect marks(tab, "Room", [201, 202, 203, 204, 205]) == "Dev Hana blank Edith blank"
+}
+
+test "a queue is dealt around a guest, unless it can't fit" {
+  set_time_limit(120s)
+  (name, room, dealt) = each(
+    ("Edith", 204, "blank Hana blank Edith Dev"),
+    ("Dev", 205, "blank Hana Edith blank Dev"),
+    ("Edith", 205, "blank Hana Edith Dev blank"),
+  )
+
+  tab = open_tab(seagull)
+  pencil_landing(tab, "ehd")
+  place(tab, name, "Room {room}")
+  deal_landing(tab, "1 left, 2 right")
+  expect marks(tab, "Room", [201, 202, 203, 204, 205]) == dealt
 }
