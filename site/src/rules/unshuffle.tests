@@ -1,5 +1,7 @@
 import random
+import ./hotel { Drill }
 import ./setter { shuffled_night }
+import ./spots { Mark }
 import ./venues { Venue }
 
 test "with the vacancies marked, the right splits deal everyone home, over any wrong guesses" (
@@ -39,17 +41,18 @@ test "dealing clears old guesses from the two sides, and leaves the floors above
   expect work.plan(clues) == [:ada, :basil, none, none, none, none, none, :dev]
 }
 
+fn smudged_night(venue: Venue, edit rng: random.Rng) -> (Clues, Drill) {
+  (legible, drill) = shuffled_night(venue, edit rng)
+  roll = legible.roll.map(it => if rng.below(3) == 0 { none } else { it })
+  (Clues { ..legible, roll }, drill)
+}
+
 test "with the vacancies marked, a right split loses no right mark, and adds no wrong one" (
   venue: Venue,
   seed: Int,
 ) {
   var rng = random.new(seed), work = Sheet()
-  (legible, drill) = shuffled_night(venue, edit rng)
-  clues = Clues {
-    ..legible,
-    roll: legible.roll.map(it => if rng.below(3) == 0 { none } else { it }),
-  }
-
+  (clues, drill) = smudged_night(venue, edit rng)
   for spot in spots.all(clues) {
     mark = spot.truth(drill)
     if spot.accepts(clues, mark) and (mark == :nobody or rng.below(2) == 0) { work.put(spot, mark) }
@@ -86,6 +89,85 @@ test "under any split, a vacancy is given up only to someone who needs the room"
     for spot in places.filter(it => crossed.has(it)) {
       expect work.marks.get(spot) == :nobody
         or (is_short and work.guest_at(clues, spot) is not none)
+    }
+  }
+}
+
+test "on a sheet with no wrong marks, a true split moves no mark and rubs none out" (
+  venue: Venue,
+  seed: Int,
+) {
+  var rng = random.new(seed)
+  (clues, drill) = smudged_night(venue, edit rng)
+  for landing, stairs in clues.hotel.landings {
+    // The true split is on offer only once the places past the queue's end are crossed out.
+    var work = Sheet()
+    for spot in spots.all(clues) {
+      mark = spot.truth(drill)
+      is_past_end = mark == :nobody and spot.shares_row(:queue(landing, 0))
+      if spot.accepts(clues, mark) and (is_past_end or rng.below(2) == 0) { work.put(spot, mark) }
+    }
+
+    before = copy work.marks
+    from_left = spots.along(clues, stairs.left).count(spot => spot.truth(drill) != :nobody)
+    send_up(clues, edit work, landing, from_left)
+    for spot, mark in before { expect work.marks.get(spot) == mark }
+  }
+}
+
+// What a corridor should hold once `queue` is dealt into it, found by trying every set of rooms.
+fn dealt_slowly(held: [Mark?], queue: [Guest?], merged: [Guest?]) -> List<Mark?> {
+  rooms = List.filled_by(held.size, room => room)
+  sleepers: List<Guest?> = held.map(it => if it is some(:guest(guest)) { guest } else { none })
+  choices = List
+    .filled_by(1 << held.size, bits => rooms.filter(room => (bits >> room) & 1 == 1))
+    .filter(it => it.size == queue.size)
+    .sorted()
+
+  // For each room, the places in the queue that its guest could have.
+  places = sleepers.map(sleeper => {
+    List.filled_by(queue.size, at => at).filter(at => {
+      sleeper is not none and queue[at] == if merged.has(sleeper) { sleeper } else { none }
+    })
+  })
+
+  open = choices.filter(choice => choice.all(room => held[room] != :nobody))
+  around = open.filter(choice => {
+    rooms.all(room => places[room].is_empty() or places[room].any(at => choice[at] == room))
+  })
+
+  chosen = (around + open + choices)[0]
+  rooms.map(room => {
+    at = chosen.find(room) else return if held[room] == :nobody { held[room] } else { none }
+    if queue[at] is some(guest) { return some(Mark.guest(guest)) }
+    if places[room].has(at) { held[room] } else { none }
+  })
+}
+
+test "under any split, on any sheet, each corridor is dealt as a search of all its rooms says" (
+  venue: Venue,
+  seed: Int,
+) {
+  var rng = random.new(seed), work = Sheet()
+  (clues, drill) = smudged_night(venue, edit rng)
+  for spot in spots.all(clues) {
+    guess = Mark.guest(clues.guests[rng.below(clues.guests.size)])
+    mark = [spot.truth(drill), spot.truth(drill), guess, :nobody][rng.below(4)]
+    if spot.accepts(clues, mark) and rng.below(3) > 0 { work.put(spot, mark) }
+  }
+
+  for landing, stairs in clues.hotel.landings {
+    merged = line(clues, work, landing)
+    for from_left in left_sizes(clues, landing, merged.size) {
+      var dealt = copy work
+      send_up(clues, edit dealt, landing, from_left)
+      (left, right) = wings.send_back(merged, stairs.first, from_left)
+      for (side, queue) in [(stairs.left, left), (stairs.right, right)] {
+        if side is :landing(_) { continue }
+        rooms = spots.along(clues, side)
+        held: List<Mark?> = rooms.map(spot => work.marks.get(spot))
+        expect rooms.map(spot => dealt.marks.get(spot)) == dealt_slowly(held, queue, merged)
+      }
     }
   }
 }
