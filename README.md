@@ -20,9 +20,6 @@ The spec doesn't settle these. Each says what the page does today, and the alter
 - **Should a hotel reopen at the night that was left half done?** The list of hotels offers another
   hotel's first unsolved night. A later night's marks are kept, but it takes a link, Back or "Another
   night here" to find them.
-- **Should dealing a queue move guests who are already in a corridor in the right order?** They take
-  the nearest rooms that aren't marked vacant, as the dialog says, so a right room is lost if the
-  vacancy before it was left blank. They could be left where they are.
 - **Should part of an unreadable save be rescued?** One unknown guest or hotel in it, from a hand edit
   or a later version, silently starts the player afresh. The old text is kept as `roll-call.unread`,
   which nothing reads. Saving each night by itself would limit the loss to that night.
@@ -35,7 +32,11 @@ The spec doesn't settle these. Each says what the page does today, and the alter
 - Choose a guest and then a door, or drag them there. Choose a door with nobody in hand to mark it
   vacant. By keyboard, use the arrows, a guest's initial, X and Delete.
 - Each landing has a scratch queue. Choose a stairway to deal the queue below it back to its two sides.
-  That replaces the marks there, except that someone unknown leaves a guest who could be them.
+  Someone unknown leaves a guess who could be them, which is anyone with no other place in that queue.
+  Guests already in a corridor stay put if its queue can fit around them all, in order, in rooms that
+  aren't marked vacant, and the rest take the nearest rooms that keep the order. If it can't fit, they
+  all take the nearest rooms, and vacant ones only if they need them. Anyone who can't be in the queue
+  leaves, and doesn't stop the others from staying.
 - **Ask the porter** for a hint. He points to a mistake, or to the statements that settle something next.
 - **Sound the alarm** to watch your plan come downstairs, and see which clues it fits.
 
@@ -56,6 +57,7 @@ puzzle, or another tab changes it.
 7. What a hint names is enough to settle its spots. It's withdrawn if a mark that was there when it
    was given is changed or rubbed out, unless it's pointing out mistakes.
 8. A night's puzzle never changes, since links and saved marks refer to it.
+9. On a sheet with no wrong marks, dealing a queue by its true split never moves or rubs out a mark.
 
 Rule 5 is taken to mean that exactly one plan fits the clues. The list alone can never do that, since
 any placement of the vacancies can give any order outside. That's why the guests also make statements.
@@ -84,6 +86,9 @@ that the code never panics, or that the setter ever finishes.
   (`sheet.stet`).
 - **Splitting a queue** gives two that merge back into it (`wings.stet`), and the splits on offer are
   just those that fit the places on each side (`unshuffle.stet`).
+- **Fitting a queue around a corridor's guests** finds a way whenever there is one, and that way keeps
+  the order and moves none of them (`unshuffle.stet`). Picking out those guests, taking the nearest
+  rooms and penciling them in are only tested.
 
 In all of these, a statement is true if `Statement.holds` says so, and what's at a spot is what
 `Spot.truth` says. Those two are only tested, against the reader below. No proof covers state/, scene/
@@ -98,6 +103,8 @@ or views/, so it's also only tested that the page passes the rules the right val
 - **Rule 8,** for ten nights in each hotel, which `published.txt` records, and by digest for about 3,800
   in all, of which 14 are in the largest. A change to rarer nights could still pass. If those tests
   fail, mend the setter and not the record. The browser is checked on one night in each hotel.
+- **Rule 9,** on drawn sheets in every hotel. On sheets with wrong marks too, and under every split,
+  each dealt corridor is compared with a search of all its rooms.
 - That a puzzle is found for a night, and can be solved using at most two statements at a time, so
   that the porter finds a hint. Small puzzles are also checked by trying every guest in every room.
 - That the alarm is offered just when there's a verdict to give, and that only a smudge in the street

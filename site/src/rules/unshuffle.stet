@@ -4,7 +4,7 @@ import ./guests { Guest }
 import ./hotel { Source }
 import ./puzzle { Clues }
 import ./sheet { Sheet }
-import ./spots
+import ./spots { Spot }
 import ./wings
 
 // The queue as it's penciled in. A blank is someone unknown, and a crossed place is left out.
@@ -38,17 +38,22 @@ pub fn send_up(clues: Clues, edit work: Sheet, landing: Int, left_size: Int) {
   fill(clues, edit work, stairs.right, right, merged)
 }
 
-// A corridor keeps the player's vacancies, as long as they leave enough rooms.
 fn fill(clues: Clues, edit work: Sheet, source: Source, queue: [Guest?], merged: [Guest?]) {
   places = spots.along(clues, source)
   uncrossed = places.filter(spot => work.marks.get(spot) != :nobody)
-  usable = if source is :corridor(_) and uncrossed.size >= queue.size { uncrossed } else { places }
+
+  // A corridor keeps the player's vacancies, as long as they leave enough rooms.
+  usable = if source is :corridor(_) and uncrossed.size >= queue.size {
+    in_dealing_order(clues, work, uncrossed, queue, merged)
+  } else {
+    places
+  }
+
   for at, spot in usable {
     if queue.get(at) is some(some(guest)) {
       work.put(spot, :guest(guest))
     } else if at < queue.size {
-      // Someone unknown could be anyone who has no other place in the merged queue.
-      could_be_them = work.guest_at(clues, spot) is some(guess) and not merged.has(guess)
+      could_be_them = work.guest_at(clues, spot) is some(guess) and could_be(guess, none, merged)
       if not could_be_them { work.rub_out(spot) }
     } else if source is :landing(_) {
       work.put(spot, :nobody)
@@ -56,4 +61,77 @@ fn fill(clues: Clues, edit work: Sheet, source: Source, queue: [Guest?], merged:
       work.rub_out(spot)
     }
   }
+}
+
+// Someone unknown could be anyone who has no other place in the merged queue.
+fn could_be(guess: Guest, member: Guest?, merged: [Guest?]) -> Bool {
+  member == guess or (member is none and not merged.has(guess))
+}
+
+// The rooms that `queue` takes, and then the rest. If it can't fit around those of its guests who
+// are already there, it takes the nearest.
+fn in_dealing_order(
+  clues: Clues,
+  work: Sheet,
+  rooms: [Spot],
+  queue: [Guest?],
+  merged: [Guest?],
+) -> List<Spot> {
+  staying: List<Guest?> = rooms.map(spot => {
+    guess = try work.guest_at(clues, spot)
+    if queue.any(member => could_be(guess, member, merged)) { guess } else { none }
+  })
+
+  depths = fit_around(staying, queue, merged, 0) else return rooms
+  taken = depths.map(depth => rooms[depth])
+  taken + rooms.filter(spot => not taken.has(spot))
+}
+
+// Whether `depths` houses `queue` in order, from the room at `from` on, and moves nobody there.
+spec fn fits(
+  depths: [Int],
+  staying: [Guest?],
+  queue: [Guest?],
+  merged: [Guest?],
+  from: Int,
+) -> Bool {
+  depths.size == queue.size
+    and (every at, depth in depths {
+      from <= depth < staying.size
+        and (staying[depth] is not some(guess) or could_be(guess, queue[at], merged))
+    })
+    and (every later in 0..depths.size {
+      every earlier in 0..later { depths[earlier] < depths[later] }
+    })
+    and every depth in from..staying.size { staying[depth] is none or depths.has(depth) }
+}
+
+// Gives each of `queue` the nearest room that lets all of `staying` stay put.
+fn fit_around(staying: [Guest?], queue: [Guest?], merged: [Guest?], from: Int) -> List<Int>? {
+  proved require 0 <= from <= staying.size
+  claim if result is some(depths) { fits(depths, staying, queue, merged, from) }
+  claim every depths: List<Int> {
+    if fits(depths, staying, queue, merged, from) { result is not none }
+  }
+
+  sleeper = staying.get(from) else return if queue.is_empty() { [] } else { none }
+
+  // Any way of fitting either gives this room to the front of the queue, or leaves it empty.
+  prove every depths: List<Int> {
+    if fits(depths, staying, queue, merged, from) {
+      if depths.first() == from {
+        fits(depths[1..], staying, queue[1..], merged, from + 1)
+      } else {
+        sleeper is none and fits(depths, staying, queue, merged, from + 1)
+      }
+    }
+  }
+
+  if queue.first() is some(next)
+      and (sleeper is not some(guess) or could_be(guess, next, merged))
+      and fit_around(staying, queue[1..], merged, from + 1) is some(rest) {
+    return [from] + rest
+  }
+
+  if sleeper is none { fit_around(staying, queue, merged, from + 1) } else { none }
 }

@@ -71,7 +71,9 @@ view Splitter(landing: Int, on.close) {
     if landing != game.clues.hotel.street() and @line.has(none) {
       "A blank place counts as someone unknown. If this queue was shorter, cross out its last places first. "
     }
-    "In a corridor, guests take the nearest rooms that you haven't marked vacant, unless that leaves too few."
+    "Guests already in a corridor stay put if its queue can fit around them all, and the rest take the nearest rooms that keep the order. "
+    "If it can't fit, they all take the nearest rooms. Your vacancies are kept, unless that leaves too few. "
+    "Anyone who can't be in the queue leaves."
   </p>
   <footer class="row">
     <button class="end" on.click={on.close()}>"Cancel"</button>

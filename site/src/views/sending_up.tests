@@ -100,3 +100,14 @@ test "a queue is dealt around a guest, unless it can't fit" {
   deal_landing(tab, "1 left, 2 right")
   expect marks(tab, "Room", [201, 202, 203, 204, 205]) == dealt
 }
+
+// If this is reworded, check it against README.md.
+test "the dialog says what dealing does to a corridor" {
+  tab = open_tab(seagull)
+  tab.click("Send the Street queue back up")
+  expect tab.texts(css("dialog .muted")) == [
+    "Guests already in a corridor stay put if its queue can fit around them all, and the rest take "
+      + "the nearest rooms that keep the order. If it can't fit, they all take the nearest rooms. "
+      + "Your vacancies are kept, unless that leaves too few. Anyone who can't be in the queue leaves.",
+  ]
+}
