@@ -152,3 +152,36 @@ test "a guest whom two tabs put in different rooms has just the later one" {
   tab.reload()
   expect marks(tab, "Room", [201, 202]) == "blank blank"
 }
+
+const notice = "Some of your saved work couldn't be read."
+
+fn open_with(saved_text: Str, address: Str) -> BrowserTab {
+  tab = open_blank_tab()
+  tab.store(:local, "roll-call", saved_text)
+  tab.visit(address)
+  tab
+}
+
+fn tallies(tab: BrowserTab) -> List<Text> {
+  tab.click("Hotels")
+  found = tab.texts(css(".tally"))
+  expect tab.texts(css(".venue-slippers.listing .tally")) == found
+  tab.click("Close")
+  found
+}
+
+test "an unknown guest and an unknown hotel cost only their own nights" {
+  set_time_limit(120s)
+  damaged = `{"latest":{"venue":"seagull","number":1},"solved":[{"venue":"slippers","number":1},{"venue":"ritz","number":1}],"sheets":[[{"venue":"seagull","number":1},[[{"room":0},{"guest":"dev"}]]],[{"venue":"seagull","number":2},[[{"room":0},{"guest":"zed"}]]]]}`
+  tab = open_with(damaged, seagull)
+  expect marks(tab, "Room", [202]) == "Dev" and tallies(tab) == ["1 solved"]
+  expect tab.is_visible(notice)
+
+  tab.click(spot("Room 203"))
+  tab.reload()
+  expect marks(tab, "Room", [202, 203]) == "Dev vacant" and tallies(tab) == ["1 solved"]
+  expect not tab.is_visible(notice)
+  expect tab.stored(:local, "roll-call.unread") == damaged
+  tab.visit("/?hotel=seagull&night=2")
+  expect rooms(tab) == "blank blank blank blank blank blank blank blank"
+}
