@@ -185,3 +185,109 @@ test "an unknown guest and an unknown hotel cost only their own nights" {
   tab.visit("/?hotel=seagull&night=2")
   expect rooms(tab) == "blank blank blank blank blank blank blank blank"
 }
+
+// Each "@" is where a bad entry can go. The Two Slippers has a stamp on nights 1 and 3, and night 2
+// has a vacancy and a tick.
+const sound_parts: List<Text> = [
+  `"latest":{"venue":"slippers","number":2}`,
+  `"solved":[@{"venue":"slippers","number":1},@{"venue":"slippers","number":3}]`,
+  `"sheets":[@[{"venue":"slippers","number":2},[[{"room":0},"nobody"]]],@[{"venue":"gables","number":4},[[{"queue":[0,1]},{"guest":"ada"}]]]]`,
+  `"ticks":[@[{"venue":"slippers","number":2},[0]],@[{"venue":"gables","number":5},[2,1]]]`,
+]
+
+// None of these can be read in any part of a save.
+const bad_entries: List<Text> = [
+  `null`,
+  `1e999`,
+  `"\ud800"`,
+  `[]`,
+  `{"venue":"ritz","number":1}`,
+  `{"venue":"slippers","number":0}`,
+  `{"venue":"ritz","venue":"savoy"}`,
+  `[{"venue":"ritz","number":1},[]]`,
+  `[{"venue":"slippers","number":1000000},[]]`,
+  `[{"venue":"slippers","number":9}]`,
+  `[{"venue":"slippers","number":9},[[{"room":0},{"guest":"zed"}]]]`,
+  `[{"venue":"slippers","number":9},[[{"attic":0},"nobody"]]]`,
+  `[{"venue":"slippers","number":9},[0.5]]`,
+  "[".repeat(200) + "]".repeat(200),
+]
+
+fn save_of(parts: [Text]) -> Text { "\{" + parts.join(",").replace("@", "") + "}" }
+
+fn save_with(bad: Str, part: Int) -> Text {
+  var parts = copy sound_parts
+  parts[part] = parts[part].replace("@", "{bad},")
+  save_of(parts)
+}
+
+fn stored_register(tab: BrowserTab) -> Register? {
+  json.try_decode<Register>(try tab.stored(:local, "roll-call"))
+}
+
+test "bad entries of any kind, in any part of a save, cost no other night anything" {
+  set_time_limit(120s)
+  damaged = save_with(bad_entries.join(","), each(1..sound_parts.size))
+  tab = open_with(damaged, "/")
+  expect tab.address() == "/?hotel=slippers&night=2" and marks(tab, "Room", [103]) == "vacant"
+  expect tab.count(css(".statements :checked")) == 1 and tallies(tab) == ["2 solved"]
+  expect stored_register(tab) == json.decode<Register>(save_of(sound_parts))
+  expect tab.is_visible(notice) and tab.stored(:local, "roll-call.unread") == damaged
+
+  // It's said once, even if the player does nothing.
+  tab.reload()
+  expect not tab.is_visible(notice)
+}
+
+test "a part of a save that's unreadable as a whole costs none of the others" {
+  set_time_limit(120s)
+  var parts = copy sound_parts
+  lost = parts.remove(each(0..parts.size))
+  tab = open_with(save_of(parts + [lost.cut(':').0 + ":7"]), "/?hotel=slippers&night=2")
+  var kept = json.decode<Register>(save_of(parts))
+  kept.latest = Night { venue: :slippers, number: 2 }
+  expect stored_register(tab) == kept and tab.is_visible(notice)
+}
+
+test "text that's wholly unreadable starts the player afresh, with the same notice" {
+  set_time_limit(120s)
+  damaged: Text = each("", "[1]", save_of(sound_parts).first_bytes(150))
+  tab = open_with(damaged, "/")
+  expect tab.address() == "/?hotel=slippers&night=1" and stored_register(tab) == Register {}
+  expect tab.is_visible(notice) and tab.stored(:local, "roll-call.unread") == damaged
+  tab.reload()
+  expect not tab.is_visible(notice)
+}
+
+test "a bad entry that arrives while the page is open costs nothing else, heard or not" {
+  set_time_limit(120s)
+  tab = open_with(save_of(sound_parts), "/")
+  expect not tab.is_visible(notice)
+  is_heard = each(true, false)
+  (first, second) = (save_with("null", 1), save_with("null", 2))
+  for damaged in [first, second] { tab.store(:local, "roll-call", damaged, is_heard: is_heard) }
+
+  // A later version may have written it, so a tab that's only looking on leaves it alone.
+  expect tab.stored(:local, "roll-call") == second
+  tab.click(spot("Room 101"))
+  expect tab.count(css(".toast", showing: notice)) == 1
+  expect tab.stored(:local, "roll-call.unread") == second
+  tab.reload()
+  expect marks(tab, "Room", [101, 103]) == "vacant vacant" and tallies(tab) == ["2 solved"]
+  expect not tab.is_visible(notice)
+}
+
+test "what's rescued from a save can be played on while the storage is full" {
+  tab = open_blank_tab()
+  damaged = save_with("null", 2)
+  tab.store(:local, "roll-call", damaged)
+  tab.set_storage_full(true)
+  tab.visit("/")
+  tab.click(spot("Room 101"))
+  expect tab.count(css(".toast", showing: notice)) == 1
+  tab.set_storage_full(false)
+  tab.click(spot("Room 102"))
+  tab.reload()
+  expect marks(tab, "Room", [101, 102, 103]) == "vacant vacant vacant"
+  expect tab.stored(:local, "roll-call.unread") == damaged
+}
