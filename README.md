@@ -20,9 +20,6 @@ The spec doesn't settle these. Each says what the page does today, and the alter
 - **Should a hotel reopen at the night that was left half done?** The list of hotels offers another
   hotel's first unsolved night. A later night's marks are kept, but it takes a link, Back or "Another
   night here" to find them.
-- **Should part of an unreadable save be rescued?** One unknown guest or hotel in it, from a hand edit
-  or a later version, silently starts the player afresh. The old text is kept as `roll-call.unread`,
-  which nothing reads. Saving each night by itself would limit the loss to that night.
 - **Should a tab recover from a full storage by itself?** It does, unless another tab saves first.
   Then it goes on warning that it can't save, and a reload loses its unsaved marks. Saving each night
   by itself would make that rarer too.
@@ -45,6 +42,11 @@ address, so a link shares it. The largest takes about a second to set. Your mark
 nights are kept in the browser, and shared by its tabs. The undo history lasts until you leave the
 puzzle, or another tab changes it.
 
+If an entry in a save can't be read, just that entry is lost, which is one night's marks, ticks or
+stamp. Text that isn't a JSON object starts the player afresh. Either way the page says so once, keeps
+the old text as `roll-call.unread`, and saves what it could read. A tab that's already open leaves the
+save as it is until it has something to add, since a later version may have written it.
+
 ## The rules
 
 1. Guests leave a corridor nearest room first, and a vacant room leaves no gap.
@@ -58,6 +60,7 @@ puzzle, or another tab changes it.
    was given is changed or rubbed out, unless it's pointing out mistakes.
 8. A night's puzzle never changes, since links and saved marks refer to it.
 9. On a sheet with no wrong marks, dealing a queue by its true split never moves or rubs out a mark.
+10. An unreadable entry for one night never costs another night's marks, ticks or stamp.
 
 Rule 5 is taken to mean that exactly one plan fits the clues. The list alone can never do that, since
 any placement of the vacancies can give any order outside. That's why the guests also make statements.
@@ -105,6 +108,7 @@ or views/, so it's also only tested that the page passes the rules the right val
   fail, mend the setter and not the record. The browser is checked on one night in each hotel.
 - **Rule 9,** on drawn sheets in every hotel. On sheets with wrong marks too, and under every split,
   each dealt corridor is compared with a search of all its rooms.
+- **Rule 10,** with hand-written bad entries and drawn ones, in each part of a save.
 - That a puzzle is found for a night, and can be solved using at most two statements at a time, so
   that the porter finds a hint. Small puzzles are also checked by trying every guest in every room.
 - That the alarm is offered just when there's a verdict to give, and that only a smudge in the street
@@ -120,7 +124,7 @@ or views/, so it's also only tested that the page passes the rules the right val
 | state/ | The page's vars, and what changes them |
 | views/ | The HTML and SVG, each file with its own styles |
 
-The page uses Stet's look, dialog, tooltips, shortcuts, icons, undo, and the drag helper from
+The page uses Stet's look, dialog, toasts, tooltips, shortcuts, icons, undo, and the drag helper from
 extra/sortable. It leaves these parts:
 
 - **Sortable's lists,** which close up their gaps and move a row. Here the gaps are the puzzle, and a
@@ -128,4 +132,4 @@ extra/sortable. It leaves these parts:
 - **Zoomable,** which takes drags, double clicks and the arrow keys, all of which the board needs. On
   a phone, a wide hotel scrolls sideways. It scrolls to a hint by itself, but not during a drag or a
   replay.
-- **Toasts,** since a hint or a verdict should stay for as long as it's being thought about.
+- **Toasts for a hint or a verdict,** which should stay for as long as it's being thought about.

@@ -1,3 +1,4 @@
+import widgets/toasts
 import widgets/tooltips
 import ./state/game
 import ./state/keys
@@ -17,6 +18,7 @@ view Page() {
     <Desk/>
     <Notebook key={game.night}/>
     <CarriedGuest/>
+    <toasts.ToastList/>
     <tooltips.Tooltips/>
   </main>
 }

@@ -1,10 +1,13 @@
 // What the browser keeps between visits.
 import json { Json }
 import storage
+import widgets/toasts
 import ../rules/puzzle { Clues }
 import ../rules/sheet { Sheet }
 import ../rules/spots { Mark, Spot }
 import ../rules/venues { Night, NightNumber, Venue }
+
+const slot_key = "roll-call"
 
 data Register {
   latest: Night = Night { venue: :slippers, number: 1 },
@@ -12,14 +15,61 @@ data Register {
   sheets: Map<Night, Map<Spot, Mark>> = Map(),
   // The statements that are ticked off, by their places in the night's list of them.
   ticks: Map<Night, List<Int>> = Map(),
+  // The text that this was rescued from, if some of it couldn't be read.
+  damaged_text: Text? = none,
 }
 
-Register is Json
+Register is Json { skip damaged_text }
+
+// Reads all that can be read, so that a bad entry costs only itself.
+fn rescue(text: Str) -> Register? {
+  if json.try_decode<Register>(text) is some(whole) { return whole }
+  afresh = Register { damaged_text: text }
+  lenient = json.Options { allow_duplicates: true, keep_deeper_raw: true }
+  parts = json.parse_with(text, lenient) catch _ { return afresh }
+  Register {
+    ..afresh,
+    latest: json.try_decode<Night>(parts.at("latest").json()) else afresh.latest,
+    solved: readable<Night>(parts.at("solved")),
+    sheets: Map.of(readable<(Night, Map<Spot, Mark>)>(parts.at("sheets")), entry => entry),
+    ticks: Map.of(readable<(Night, List<Int>)>(parts.at("ticks")), entry => entry),
+  }
+}
+
+fn readable<T: Json + Owned>(entries: json.Node) -> List<T> {
+  var found = List<T>()
+  for entry in entries.as_list() else json.no_items {
+    if json.try_decode<T>(entry.json()) is some(value) { found.push(value) }
+  }
+
+  found
+}
 
 // This counts the times that another tab has saved.
 pub var outside_changes = 0
 
-live saved = storage.slot("roll-call", Register {}, on.outside_change: @outside_changes += 1)
+live saved =
+  storage.slot(slot_key, Register {}, from_text: rescue, on.outside_change: @outside_changes += 1)
+
+// If the storage is full, this tries again once a save has worked.
+task keep_damaged_text {
+  restart on @saved.value.damaged_text, @saved.has_failed
+
+  if @saved.value.damaged_text is some(text) { _ = Storage.set(:local, "{slot_key}.unread", text) }
+}
+
+task report_damage {
+  run while @saved.value.damaged_text is not none
+
+  toasts.show("Some of your saved work couldn't be read.", kind: :warning, duration: 0s)
+}
+
+// The slot writes only when its value changes, so a player who changed nothing would be told again
+// on their next visit.
+task save_what_was_rescued {
+  text = @saved.value.damaged_text else return
+  _ = Storage.set_if_unchanged(:local, slot_key, text, json.encode(@saved.value))
+}
 
 pub fn latest() -> Night { @saved.value.latest }
 pub fn is_solved(night: Night) -> Bool { @saved.value.solved.has(night) }

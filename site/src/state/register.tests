@@ -291,3 +291,19 @@ test "what's rescued from a save can be played on while the storage is full" {
   expect marks(tab, "Room", [101, 102, 103]) == "vacant vacant vacant"
   expect tab.stored(:local, "roll-call.unread") == damaged
 }
+
+test "whatever JSON is put among a save's entries, all the others are read" (
+  stray: json.Sample,
+  number: NightNumber,
+) {
+  sound = json.decode<Register>(save_of(sound_parts))
+  value = stray.tree().json()
+  for part in 1..sound_parts.size {
+    for bad in [value, "[{json.encode(Night { venue: :corkscrew, number })},{value}]"] {
+      found = rescue(save_with(bad, part)) else panic("nothing was read")
+      expect found.latest == sound.latest and sound.solved.all(night => found.solved.has(night))
+      expect sound.sheets.all((night, marks) => found.sheets.get(night) == marks)
+      expect sound.ticks.all((night, ticked) => found.ticks.get(night) == ticked)
+    }
+  }
+}
