@@ -69,3 +69,12 @@ test "someone who prefers less motion gets the verdict at once" {
   tab.click("Sound the alarm")
   expect status(tab).starts_with("All present and correct!")
 }
+
+test "after a wrong drill, each guest in the street stands over their own name" {
+  tab = open_tab(seagull)
+  house(tab, [102, 201, 103, 204, 101, 205])
+  run_drill(tab)
+  expect tab.texts(css(".name")) == ["✗ Kofi", "✗ Ada", "Hana", "✗ Dev", "✗ Basil", "Edith"]
+  expect tab.texts(css(".roll li:has(.wrong)")) == ["Edith✗", "Kofi✗", "Ada✗", "Dev✗"]
+  expect status(tab) == "Not quite. That contradicts 4 lines of the list and 3 statements."
+}
