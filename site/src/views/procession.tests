@@ -1,3 +1,4 @@
+import random
 import test_tabs { BrowserTab, css, open_tab, wait }
 import ../playing { house, rooms, run_drill, seagull, status, true_rooms }
 
@@ -77,4 +78,29 @@ test "after a wrong drill, each guest in the street stands over their own name" 
   expect tab.texts(css(".name")) == ["✗ Kofi", "✗ Ada", "Hana", "✗ Dev", "✗ Basil", "Edith"]
   expect tab.texts(css(".roll li:has(.wrong)")) == ["Edith✗", "Kofi✗", "Ada✗", "Dev✗"]
   expect status(tab) == "Not quite. That contradicts 4 lines of the list and 3 statements."
+}
+
+test "under any plan, a place shows the list's name until someone arrives, and then theirs" {
+  set_time_limit(120s)
+  var rng = random.new(each(0..4))
+  tab = open_tab(seagull)
+  house(tab, rng.sample([101, 102, 103, 201, 202, 203, 204, 205], 6))
+  run_drill(tab)
+  listed: List<Text> = ["Edith", "Kofi", "?", "Ada", "Dev", "?"]
+  var arrived = List<Text>()
+  for place, name in walkers_from_left(tab).words().list() {
+    ruling = if listed[place] == "?" { "" } else if listed[place] == name { "✓ " } else { "✗ " }
+    arrived.push("{ruling}{name}")
+  }
+
+  expect tab.texts(css(".name")) == arrived
+
+  // A step back takes at most one guest out of the street.
+  var outside = arrived.size
+  while outside > 0 {
+    tab.press_in("Wind the replay", "left")
+    names = tab.texts(css(".name"))
+    if names != arrived[..outside] + listed[outside..] { outside -= 1 }
+    expect names == arrived[..outside] + listed[outside..]
+  }
 }
