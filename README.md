@@ -35,7 +35,8 @@ The spec doesn't settle these. Each says what the page does today, and the alter
   all take the nearest rooms, and vacant ones only if they need them. Anyone who can't be in the queue
   leaves, and doesn't stop the others from staying.
 - **Ask the porter** for a hint. He points to a mistake, or to the statements that settle something next.
-- **Sound the alarm** to watch your plan come downstairs, and see which clues it fits.
+- **Sound the alarm** to watch your plan come downstairs, and see which clues it fits. Once a guest is
+  in the street, the name under them is their own. The notebook shows whom the list expected.
 
 There are six hotels, of 6 to 14 rooms. Each sets a puzzle from the night's number, which is in the
 address, so a link shares it. The largest takes about a second to set. Your marks, ticks and solved

@@ -39,21 +39,19 @@ view Trace(shown: Showing, spot: Spot) {
   if @has_passed and mark is :guest(guest) { <g class="trace"><Figure guest={guest}/></g> }
 }
 
-// The name under a place is the list's. A smudge gets the name of whoever turns up.
+// The name under a place is the list's until someone arrives, and then it's their own.
 view RollCall(shown: Showing, place: Int) {
   live is_right = replay.matches_list(place)
   live has_arrived = shown.film.has_filled(game.clues.hotel.street(), place, replay.time)
 
   <text class="name" class.right={@is_right == true} class.wrong={@is_right == false} y="16">
-    if game.clues.roll[place] is some(listed) {
+    if @has_arrived {
       if @is_right is some(matches) {
         if matches { "✓ " } else { "✗ " }
       }
-      {listed.title}
-    } else if @has_arrived {
       {shown.drill.queues[game.clues.hotel.street()][place].title}
     } else {
-      "?"
+      {game.clues.roll[place]?.title else "?"}
     }
   </text>
 }

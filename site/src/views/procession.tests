@@ -80,6 +80,10 @@ test "after a wrong drill, each guest in the street stands over their own name" 
   expect status(tab) == "Not quite. That contradicts 4 lines of the list and 3 statements."
 }
 
+fn position(tab: BrowserTab, name: Str) -> Text? {
+  tab.attribute(css("[data-walker={name}]"), "transform")
+}
+
 test "under any plan, a place shows the list's name until someone arrives, and then theirs" {
   set_time_limit(120s)
   var rng = random.new(each(0..4))
@@ -87,20 +91,19 @@ test "under any plan, a place shows the list's name until someone arrives, and t
   house(tab, rng.sample([101, 102, 103, 201, 202, 203, 204, 205], 6))
   run_drill(tab)
   listed: List<Text> = ["Edith", "Kofi", "?", "Ada", "Dev", "?"]
-  var arrived = List<Text>()
-  for place, name in walkers_from_left(tab).words().list() {
-    ruling = if listed[place] == "?" { "" } else if listed[place] == name { "✓ " } else { "✗ " }
-    arrived.push("{ruling}{name}")
-  }
+  order = walkers_from_left(tab)
+  standing = order.words().list().map(name => (name, position(tab, name)))
 
-  expect tab.texts(css(".name")) == arrived
+  // This winds back until the street is empty.
+  loop {
+    var expected = copy listed
+    for place, (name, at_end) in standing {
+      ruling = if listed[place] == "?" { "" } else if listed[place] == name { "✓ " } else { "✗ " }
+      if position(tab, name) == at_end { expected[place] = "{ruling}{name}" }
+    }
 
-  // A step back takes at most one guest out of the street.
-  var outside = arrived.size
-  while outside > 0 {
+    expect tab.texts(css(".name")) == expected
+    if expected == listed { break }
     tab.press_in("Wind the replay", "left")
-    names = tab.texts(css(".name"))
-    if names != arrived[..outside] + listed[outside..] { outside -= 1 }
-    expect names == arrived[..outside] + listed[outside..]
   }
 }
