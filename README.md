@@ -11,19 +11,6 @@ the guests recall, work out who slept where and which rooms were vacant.
 
 It's written in Stet, whose pages are experimental. It has only been tried in Chromium.
 
-## Questions for the owner
-
-The spec doesn't settle these. Each says what the page does today, and the alternative.
-
-- **Should "Rub out everything" ask first?** Undo brings the marks back, but not after a reload, a
-  visit to another night or another tab's change. It could ask, or the undo history could be saved.
-- **Should a hotel reopen at the night that was left half done?** The list of hotels offers another
-  hotel's first unsolved night. A later night's marks are kept, but it takes a link, Back or "Another
-  night here" to find them.
-- **Should a tab recover from a full storage by itself?** It does, unless another tab saves first.
-  Then it goes on warning that it can't save, and a reload loses its unsaved marks. Saving each night
-  by itself would make that rarer too.
-
 ## Playing
 
 - Choose a guest and then a door, or drag them there. Choose a door with nobody in hand to mark it
@@ -37,16 +24,28 @@ The spec doesn't settle these. Each says what the page does today, and the alter
 - **Ask the porter** for a hint. He points to a mistake, or to the statements that settle something next.
 - **Sound the alarm** to watch your plan come downstairs, and see which clues it fits. Once a guest is
   in the street, the name under them is their own. The notebook shows whom the list expected.
+- **Rub out everything** asks first, and then clears the night's marks and ticks, but not its stamp.
+  One Undo brings both back. Ticking isn't itself a step, so Undo and Redo leave other ticks alone.
+- On a phone, a wide hotel scrolls sideways, with a cue at each side where more of it is hidden.
 
 There are six hotels, of 6 to 14 rooms. Each sets a puzzle from the night's number, which is in the
 address, so a link shares it. The largest takes about a second to set. Your marks, ticks and solved
 nights are kept in the browser, and shared by its tabs. The undo history lasts until you leave the
 puzzle, or another tab changes it.
 
+A night is *begun* if it's unsolved, and has a mark or a tick. A hotel's card opens the begun night
+whose marks or ticks were changed last, or else its first unsolved night. Where an older save can't
+tell which was last, it takes the lowest number. The open hotel's card keeps the open night, if that's
+unsolved. Each card names its night, and says if it's begun. The "On to" link chooses in the same way,
+and so does an address that has a known hotel but no valid night.
+
 If an entry in a save can't be read, just that entry is lost, which is one night's marks, ticks or
 stamp. Text that isn't a JSON object starts the player afresh. Either way the page says so once, keeps
 the old text as `roll-call.unread`, and saves what it could read. A tab that's already open leaves the
 save as it is until it has something to add, since a later version may have written it.
+
+One limit: a tab whose storage was full recovers by itself, unless another tab saves first. Then it
+may go on failing to save. It warns of that, and a reload loses its unsaved marks.
 
 ## The rules
 
@@ -62,8 +61,9 @@ save as it is until it has something to add, since a later version may have writ
 8. A night's puzzle never changes, since links and saved marks refer to it.
 9. On a sheet with no wrong marks, dealing a queue by its true split never moves or rubs out a mark.
 10. An unreadable entry for one night never costs another night's marks, ticks or stamp.
+11. A save from an earlier version opens with all that it holds.
 
-Rule 5 is taken to mean that exactly one plan fits the clues. The list alone can never do that, since
+Rule 5 means that exactly one plan fits the clues. The list alone can never do that, since
 any placement of the vacancies can give any order outside. That's why the guests also make statements.
 
 ## What's proved
