@@ -1,3 +1,4 @@
+import widgets/dialog
 import widgets/toasts
 import widgets/tooltips
 import ./state/game
@@ -10,6 +11,9 @@ import ./views/masthead { Masthead }
 import ./views/notebook { Notebook }
 import ./views/stage { Stage }
 
+// No control rubs out a whole night's work unless the player has just said yes.
+claim before game.clear() { dialog.confirm returned true }
+
 view Page() {
   <main class="game dark venue-{game.night.venue.name}" on.keydown={keys.press_anywhere(event)}>
     <Masthead/>
@@ -18,6 +22,7 @@ view Page() {
     <Desk/>
     <Notebook key={game.night}/>
     <CarriedGuest/>
+    <dialog.ConfirmDialog/>
     <toasts.ToastList/>
     <tooltips.Tooltips/>
   </main>

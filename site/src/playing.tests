@@ -58,6 +58,21 @@ pub fn run_drill(tab: BrowserTab) {
   tab.click("Skip to the end")
 }
 
+fn checkbox(row: Int) -> Text { css(".statements li:nth-child({row}) input") }
+
+pub fn tick(tab: BrowserTab, row: Int) { tab.click(checkbox(row)) }
+
+// The rows of the statements that are ticked, as in "[1 3]".
+pub fn ticked(tab: BrowserTab) -> Text {
+  rows = List.filled_by(tab.count(css(".statements li")), at => at + 1)
+  "[{rows.filter(row => tab.is_checked(checkbox(row))).map(row => "{row}").join(" ")}]"
+}
+
+pub fn rub_out_everything(tab: BrowserTab) {
+  tab.click("Rub out everything")
+  tab.click("Rub it all out")
+}
+
 // Leaves Dev in 201, with a step to undo and one to redo.
 pub fn make_a_start(tab: BrowserTab) {
   tab.press_in(spot("Room 201"), "d")
@@ -84,7 +99,7 @@ pub fn Move.make(self, tab: BrowserTab) {
     :cross => tab.click(spot("Room 203"))
     :swap => for title in ["Room 201", "Room 203"] { tab.click(spot(title)) }
     :rub_out => tab.press_in(spot("Room 201"), "delete")
-    :clear => tab.click("Rub out everything")
+    :clear => rub_out_everything(tab)
     :undo => tab.click("Undo")
     :redo => tab.click("Redo")
     :deal => for label in ["Send the Street queue back up", "Pencil it in"] { tab.click(label) }

@@ -15,8 +15,15 @@ pub live clues = @puzzle.clues
 pub live scene = Layout(@clues)
 pub live frame = @scene.frame()
 
-pub var sheet = register.sheet_for(@night, @clues)
-pub var history = undo.History<Sheet>.new()
+// What Undo and Redo step through. Ticking isn't a step, so the only ticks here are those that each
+// `clear` has taken, added at the end.
+pub data Work { sheet: Sheet, cleared_ticks: List<Int> = [] }
+
+var work = Work { sheet: register.sheet_for(@night, @clues) }
+pub var history = undo.History<Work>.new()
+
+pub live sheet = @work.sheet
+pub live ticks = register.ticks_for(@night)
 
 pub live plan = @sheet.plan(@clues)
 pub live homeless = @clues.guests.count(guest => not @plan.has(guest))
@@ -33,29 +40,42 @@ pub fn night_in_address() -> Night? {
 
 pub fn open(wanted: Night) {
   @night = wanted
-  @sheet = register.sheet_for(@night, @clues)
+  @work = Work { sheet: register.sheet_for(@night, @clues) }
   @history.clear()
 }
 
-pub fn change(make_change: fn(edit Sheet)) {
-  before = copy @sheet
-  @history.change(edit @sheet, make_change)
+pub fn change(make_change: fn(edit Sheet)) { take_step(it => make_change(edit it.sheet)) }
+
+pub fn clear() {
+  ticked = copy @ticks
+  take_step(it => {
+    it.sheet = Sheet()
+    it.cleared_ticks.extend(ticked)
+  })
+}
+
+fn take_step(step: fn(edit Work)) {
+  before = copy @work
+  @history.change(edit @work, step)
   save_since(before)
 }
 
-pub fn clear() { change(it => it = Sheet()) }
-
 pub fn undo_change() {
-  before = copy @sheet
-  if @history.undo(edit @sheet) { save_since(before) }
+  before = copy @work
+  if @history.undo(edit @work) { save_since(before) }
 }
 
 pub fn redo_change() {
-  before = copy @sheet
-  if @history.redo(edit @sheet) { save_since(before) }
+  before = copy @work
+  if @history.redo(edit @work) { save_since(before) }
 }
 
-fn save_since(before: Sheet) { register.save_change(@night, @clues, before, @sheet) }
+fn save_since(before: Work) {
+  register.save_change(@night, @clues, before.sheet, @sheet)
+  in_both = min(before.cleared_ticks.size, @work.cleared_ticks.size)
+  for statement in before.cleared_ticks[in_both..] { register.save_tick(@night, statement, true) }
+  for statement in @work.cleared_ticks[in_both..] { register.save_tick(@night, statement, false) }
+}
 
 task remember_night {
   restart on @night
@@ -69,7 +89,7 @@ task follow_other_tabs {
 
   theirs = register.sheet_for(@night, @clues)
   if theirs != @sheet {
-    @sheet = theirs
+    @work = Work { sheet: theirs }
     @history.clear()
   }
 }

@@ -109,9 +109,7 @@ pub fn save_change(night: Night, clues: Clues, before: Sheet, after: Sheet) {
   })
 }
 
-pub fn is_ticked(night: Night, statement: Int) -> Bool {
-  @saved.value.ticks.get(night) is some(ticked) and ticked.has(statement)
-}
+pub fn ticks_for(night: Night) -> List<Int> { @saved.value.ticks.get(night) else [] }
 
 pub fn save_tick(night: Night, statement: Int, is_wanted: Bool) {
   @saved.change(it => {

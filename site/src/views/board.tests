@@ -62,7 +62,7 @@ test "rubbing out everything can be undone" {
   expect tab.is_disabled("Undo") and tab.is_disabled("Rub out everything")
   place(tab, "Dev", "Room 201")
   place(tab, "Hana", "Room 202")
-  tab.click("Rub out everything")
+  playing.rub_out_everything(tab)
   expect marks(tab, "Room", [201, 202]) == "blank blank"
   tab.click("Undo")
   tab.click("Undo")

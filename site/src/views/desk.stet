@@ -1,5 +1,6 @@
 // The bar under the picture, which says what to do next and has the buttons for it.
 import icons { Icon }
+import widgets/dialog
 import ../rules/hints { Hint }
 import ../state/game
 import ../state/hand { Held }
@@ -71,8 +72,8 @@ view Working() {
       class="ghost icon"
       aria-label="Rub out everything"
       data-tip="Rub out everything"
-      disabled={game.sheet.marks.is_empty()}
-      on.click={game.clear()}
+      disabled={game.sheet.marks.is_empty() and game.ticks.is_empty()}
+      on.click={ask_to_clear()}
     >
       <Icon name={icons.eraser}/>
     </button>
@@ -83,6 +84,19 @@ view Working() {
       <Icon name={icons.bell_ring}/>"Sound the alarm"
     </button>
   </div>
+}
+
+action ask_to_clear() {
+  skip if running
+
+  is_sure = await dialog.confirm(
+    "Rub out everything?",
+    detail: "This clears the night's marks, and your ticks on its statements.",
+    accept: "Rub it all out",
+    is_destructive: true,
+  )
+
+  if is_sure { game.clear() }
 }
 
 fn progress() -> Text {

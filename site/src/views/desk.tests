@@ -7,7 +7,7 @@ test "the porter doesn't go on approving a plan that has been rubbed out" {
   tab = open_tab(seagull)
   house(tab, true_rooms)
   tab.click("Ask the porter")
-  tab.click("Rub out everything")
+  playing.rub_out_everything(tab)
   expect status(tab).starts_with("Pick a guest")
 }
 

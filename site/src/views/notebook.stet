@@ -63,7 +63,7 @@ view Testimony(statement: Statement, at: Int) {
         <input
           type="checkbox"
           data-tip="Tick off"
-          checked={register.is_ticked(game.night, at)}
+          checked={game.ticks.has(at)}
           on.change={register.save_tick(game.night, at, checked)}
         />
       }

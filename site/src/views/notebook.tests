@@ -72,7 +72,7 @@ test "all that a player makes stays with its own night, however they leave and c
   tab.visit(playing.seagull)
   for title in ["Room 202", "Rose Landing 2", "Street 3"] { tab.press_in(spot(title), "h") }
   for title in ["Room 203", "Rose Landing 5"] { tab.press_in(spot(title), "x") }
-  for row in [1, 2, 3, 1] { tab.click(css(".statements li:nth-child({row}) input")) }
+  for row in [1, 2, 3, 1] { playing.tick(tab, row) }
   expect tab.texts(css(".statements label:has(:checked) b")) == ["Dev:", "Edith:"]
   made = handiwork(tab)
 

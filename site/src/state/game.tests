@@ -1,0 +1,84 @@
+import test_tabs { BrowserTab, css, open_tab }
+import ../playing { house, marks, place, rub_out_everything, run_drill, seagull, tick, true_rooms }
+
+with test_tabs
+
+// Who's in room 201, and then which statements are ticked.
+fn kept(tab: BrowserTab) -> Text { "{marks(tab, "Room", [201])} {playing.ticked(tab)}" }
+
+test "rubbing out everything asks first, takes the ticks too, and is one step to undo" {
+  set_time_limit(120s)
+  tab = open_tab(seagull)
+  place(tab, "Dev", "Room 201")
+  tick(tab, 1)
+  tab.click("Rub out everything")
+  if each(true, false) { tab.click("Cancel") } else { tab.press("escape") }
+  expect kept(tab) == "Dev [1]" and tab.count(css("dialog")) == 0
+  rub_out_everything(tab)
+  expect kept(tab) == "blank []" and tab.is_disabled("Rub out everything")
+  tab.click("Undo")
+  tab.reload()
+  expect kept(tab) == "Dev [1]"
+}
+
+test "ticks alone can be rubbed out, and each Undo brings back those of its own step" {
+  set_time_limit(120s)
+  tab = open_tab(seagull)
+  for row in [1, 2] { tick(tab, row) }
+  rub_out_everything(tab)
+  for row in [2, 3] { tick(tab, row) }
+  rub_out_everything(tab)
+  for (step, left) in [("Undo", "[2 3]"), ("Undo", "[1 2 3]"), ("Redo", "[3]"), ("Redo", "[]")] {
+    tab.click(step)
+    expect playing.ticked(tab) == left
+  }
+
+  tab.reload()
+  expect playing.ticked(tab) == "[]"
+}
+
+test "Undo and Redo leave the ticks that were made since, in any tab" {
+  set_time_limit(120s)
+  (tab, other) = (open_tab(seagull), open_tab(seagull))
+  place(tab, "Dev", "Room 201")
+  tick(tab, 1)
+  tab.click("Undo")
+  expect kept(tab) == "blank [1]"
+  tab.click("Redo")
+  rub_out_everything(tab)
+  tick(other, 3)
+  tab.click("Undo")
+  expect kept(tab) == "Dev [1 3]" and kept(other) == "Dev [1 3]"
+  tab.click("Redo")
+  expect kept(tab) == "blank [3]" and kept(other) == "blank [3]"
+}
+
+test "rubbing out everything leaves the stamp, and other nights" {
+  set_time_limit(120s)
+  tab = open_tab("/?hotel=seagull&night=7")
+  tab.press_in(playing.spot("Room 201"), "d")
+  tick(tab, 2)
+  tab.visit(seagull)
+  house(tab, true_rooms)
+  run_drill(tab)
+  tab.click("Back to the plan")
+  rub_out_everything(tab)
+  tab.reload()
+  expect kept(tab) == "blank []" and tab.is_visible(css(".stamp"))
+  tab.visit("/?hotel=seagull&night=7")
+  expect kept(tab) == "Dev [2]"
+}
+
+test "a question that's left by Back rubs out neither night" {
+  set_time_limit(120s)
+  tab = open_tab(seagull)
+  tick(tab, 1)
+  tab.click("Hotels")
+  tab.click("Another night here")
+  tick(tab, 2)
+  tab.click("Rub out everything")
+  tab.back()
+  expect playing.ticked(tab) == "[1]" and tab.count(css("dialog")) == 0
+  tab.forward()
+  expect playing.ticked(tab) == "[2]"
+}
