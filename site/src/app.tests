@@ -5,13 +5,26 @@ import ./rules/venues { Venue }
 
 with test_tabs
 
-test "the address picks the puzzle, and a bad one gets the first" {
+test "the address picks the puzzle, and an unknown hotel gets the first" {
   expect open_tab("/?hotel=gables&night=12").texts(css("h2")) == ["Twin Gables, night 12"]
-  for address in ["/?hotel=ritz&night=2", "/?hotel=gables&night=0", "/?hotel=gables&night=x"] {
-    tab = open_tab(address, browser: address)
-    expect tab.texts(css("h2")) == ["The Two Slippers, night 1"]
-    expect tab.address() == "/?hotel=slippers&night=1"
-  }
+  tab = open_tab("/?hotel=ritz&night=2", browser: "new")
+  expect tab.texts(css("h2")) == ["The Two Slippers, night 1"]
+  expect tab.address() == "/?hotel=slippers&night=1"
+}
+
+test "an address with a known hotel but no valid night opens that hotel" {
+  set_time_limit(120s)
+  tab = open_tab(
+    each(
+      "/?hotel=gables",
+      "/?hotel=gables&night=0",
+      "/?hotel=gables&night=x",
+      "/?hotel=gables&night=1000000",
+    )
+  )
+
+  expect tab.texts(css("h2")) == ["Twin Gables, night 1"]
+  expect tab.address() == "/?hotel=gables&night=1"
 }
 
 // The rules' own tests run as native code, and the page as JavaScript.

@@ -1,5 +1,5 @@
 // Steps that the page tests share.
-import test_tabs { BrowserTab, css }
+import test_tabs { BrowserTab, css, open_blank_tab }
 import ./rules/puzzle { Puzzle }
 
 // Most tests play this night, which was solved by hand.
@@ -8,6 +8,13 @@ import ./rules/puzzle { Puzzle }
 //   Rose Landing: Edith, Hana, Dev   [left goes first]   101 Kofi, 102 Ada, 103 Basil
 //   Street: Edith, Kofi, Hana (smudged), Ada, Dev, Basil (smudged)
 pub const seagull = "/?hotel=seagull&night=1"
+
+pub fn open_with(saved_text: Str, address: Str) -> BrowserTab {
+  tab = open_blank_tab()
+  tab.store(:local, "roll-call", saved_text)
+  tab.visit(address)
+  tab
+}
 
 pub fn spot(title: Str) -> Text { css("[data-spot='{title}']") }
 

@@ -8,7 +8,7 @@ import ../rules/venues { Night, NightNumber, Venue }
 import ../scene/layout { Layout }
 import ./register
 
-pub var night = night_in_address() else register.latest()
+pub var night = night_on_arrival()
 
 pub live puzzle = setter.set(@night.venue, @night.number)
 pub live clues = @puzzle.clues
@@ -32,8 +32,15 @@ pub live homeless = @clues.guests.count(guest => not @plan.has(guest))
 tested claim (@homeless == 0) == houses_everyone(@plan, @clues.guests)
 tested claim every spot, mark in @sheet.marks { spot.accepts(@clues, mark) }
 
+fn night_on_arrival() -> Night {
+  venue = venue_in_address() else return register.latest()
+  night_in_address() else register.night_to_resume(venue)
+}
+
+fn venue_in_address() -> Venue? { Venue.from_name(try router.query("hotel")) }
+
 pub fn night_in_address() -> Night? {
-  venue = try Venue.from_name(try router.query("hotel"))
+  venue = try venue_in_address()
   number = try (try router.query("night")).to_int()
   Night { venue, number: try NightNumber.of(number) }
 }

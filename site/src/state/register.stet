@@ -15,6 +15,8 @@ data Register {
   sheets: Map<Night, Map<Spot, Mark>> = Map(),
   // The statements that are ticked off, by their places in the night's list of them.
   ticks: Map<Night, List<Int>> = Map(),
+  // Nights in the order that their marks or ticks were last changed. Older saves don't have it.
+  changed: List<Night> = [],
   // The text that this was rescued from, if some of it couldn't be read.
   damaged_text: Text? = none,
 }
@@ -33,6 +35,7 @@ fn rescue(text: Str) -> Register? {
     solved: readable<Night>(parts.at("solved")),
     sheets: Map.of(readable<(Night, Map<Spot, Mark>)>(parts.at("sheets")), entry => entry),
     ticks: Map.of(readable<(Night, List<Int>)>(parts.at("ticks")), entry => entry),
+    changed: readable<Night>(parts.at("changed")),
   }
 }
 
@@ -75,7 +78,7 @@ pub fn latest() -> Night { @saved.value.latest }
 pub fn is_solved(night: Night) -> Bool { @saved.value.solved.has(night) }
 pub fn solved_at(venue: Venue) -> Int { @saved.value.solved.count(night => night.venue == venue) }
 
-pub fn first_unsolved(venue: Venue, from: NightNumber = 1) -> Night {
+fn first_unsolved(venue: Venue, from: NightNumber = 1) -> Night {
   var night = Night { venue, number: from }
   while is_solved(night) { night = night.following() }
   night
@@ -83,6 +86,47 @@ pub fn first_unsolved(venue: Venue, from: NightNumber = 1) -> Night {
 
 pub fn unsolved_after(night: Night) -> Night {
   first_unsolved(night.venue, from: night.following().number)
+}
+
+pub fn is_begun(night: Night) -> Bool { @saved.value.is_begun(night) }
+
+// Where a hotel reopens.
+pub fn night_to_resume(venue: Venue) -> Night {
+  @saved.value.last_begun(venue) else first_unsolved(venue)
+}
+
+fn Register.is_begun(self, night: Night) -> Bool {
+  has_marks = @sheets.get(night) is some(marks) and not marks.is_empty()
+  has_ticks = @ticks.get(night) is some(ticked) and not ticked.is_empty()
+  (has_marks or has_ticks) and not @solved.has(night)
+}
+
+fn Register.last_begun(self, venue: Venue) -> Night? {
+  claim if result is some(chosen) { chosen.venue == venue and @is_begun(chosen) }
+
+  // No begun night is passed over, except for one that was changed later. Where neither has a
+  // known turn, it's for one with a lower number.
+  claim every night: Night {
+    if night.venue == venue and @is_begun(night) {
+      result is some(chosen)
+        and if @changed.has(night) {
+          every at, it in @changed {
+            if it == night { @changed[at..].has(chosen) }
+          }
+        } else {
+          @changed.has(chosen) or chosen.number <= night.number
+        }
+    }
+  }
+
+  if @changed.last_where(it => it.venue == venue and @is_begun(it)) is some(night) { return night }
+  begun = (@sheets.keys() + @ticks.keys()).filter(it => it.venue == venue and @is_begun(it))
+  begun.min_by(it => it.number)
+}
+
+fn Register.note_change(edit self, night: Night) {
+  @changed.retain(other => other != night)
+  @changed.push(night)
 }
 
 pub fn sheet_for(night: Night, clues: Clues) -> Sheet { @saved.value.sheet(night, clues) }
@@ -106,6 +150,7 @@ pub fn save_change(night: Night, clues: Clues, before: Sheet, after: Sheet) {
     var newest = it.sheet(night, clues)
     newest.repeat_change(before, after)
     it.sheets[night] = newest.marks
+    if before != after { it.note_change(night) }
   })
 }
 
@@ -116,6 +161,7 @@ pub fn save_tick(night: Night, statement: Int, is_wanted: Bool) {
     edit ticked = it.ticks.get_or_insert(night, [])
     ticked.retain(other => other != statement)
     if is_wanted { ticked.push(statement) }
+    it.note_change(night)
   })
 }
 

@@ -1,5 +1,7 @@
 import test_tabs { BrowserTab, css, open_blank_tab, open_tab }
-import ../playing { Move, house, marks, place, rooms, run_drill, seagull, spot, true_rooms }
+import ../playing {
+  Move, house, marks, open_with, place, rooms, run_drill, seagull, spot, true_rooms,
+}
 
 with test_tabs
 
@@ -155,13 +157,6 @@ test "a guest whom two tabs put in different rooms has just the later one" {
 
 const notice = "Some of your saved work couldn't be read."
 
-fn open_with(saved_text: Str, address: Str) -> BrowserTab {
-  tab = open_blank_tab()
-  tab.store(:local, "roll-call", saved_text)
-  tab.visit(address)
-  tab
-}
-
 fn tallies(tab: BrowserTab) -> List<Text> {
   tab.click("Hotels")
   found = tab.texts(css(".tally"))
@@ -193,6 +188,7 @@ const sound_parts: List<Text> = [
   `"solved":[@{"venue":"slippers","number":1},@{"venue":"slippers","number":3}]`,
   `"sheets":[@[{"venue":"slippers","number":2},[[{"room":0},"nobody"]]],@[{"venue":"gables","number":4},[[{"queue":[0,1]},{"guest":"ada"}]]]]`,
   `"ticks":[@[{"venue":"slippers","number":2},[0]],@[{"venue":"gables","number":5},[2,1]]]`,
+  `"changed":[@{"venue":"gables","number":5},@{"venue":"slippers","number":2}]`,
 ]
 
 // None of these can be read in any part of a save.
@@ -304,6 +300,7 @@ test "whatever JSON is put among a save's entries, all the others are read" (
       expect found.latest == sound.latest and sound.solved.all(night => found.solved.has(night))
       expect sound.sheets.all((night, marks) => found.sheets.get(night) == marks)
       expect sound.ticks.all((night, ticked) => found.ticks.get(night) == ticked)
+      expect found.changed == sound.changed
     }
   }
 }

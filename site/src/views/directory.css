@@ -14,6 +14,8 @@
 .listing:hover, .listing[aria-current] { box-shadow: 0 0 0 3px var(--neon); }
 .listing b { margin-top: 0.5rem; font: italic 700 1.05rem var(--font-heading); text-shadow: 0 0 10px var(--neon); }
 .listing small { color: #c5c0e8; }
+.night { margin-top: 0.2rem; font-size: 0.85rem; }
+.night.begun { color: var(--gold); font-weight: 700; }
 
 .walls, .lights { stroke: var(--facade); stroke-width: 30; }
 .walls { fill: var(--facade); }

@@ -34,9 +34,10 @@ view Listing(venue: Venue, on.choose) {
   night = if is_here and not register.is_solved(game.night) {
     game.night
   } else {
-    register.first_unsolved(venue)
+    register.night_to_resume(venue)
   }
 
+  is_begun = register.is_begun(night)
   solved = register.solved_at(venue)
 
   <a
@@ -49,6 +50,10 @@ view Listing(venue: Venue, on.choose) {
     <Miniature scene={sketch(venue)}/>
     <b>{venue.title}</b>
     <small>"{venue.building().room_count()} rooms, {venue.vacancies} vacant"</small>
+    <span class="night" class.begun={is_begun}>
+      "Night {night.number}"
+      if is_begun { ", begun" }
+    </span>
     if solved > 0 { <span class="tally">"{solved} solved"</span> }
   </a>
 }

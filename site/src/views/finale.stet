@@ -28,7 +28,7 @@ pub view Onward() {
       "Stay another night"
     </a>
     if game.night.venue.next() is some(venue) {
-      <a class="button primary" href={travel.address(register.first_unsolved(venue))}>
+      <a class="button primary" href={travel.address(register.night_to_resume(venue))}>
         "On to {venue.title}"<Icon name={icons.arrow_right}/>
       </a>
     }
