@@ -8,6 +8,7 @@ import ./carrying
 import ./finale { Fireworks }
 import ./procession { Procession }
 import ./scenery { Scenery }
+import ./scroll_cues { ScrollCues }
 
 pub view Stage() {
   // If the picture has to scroll, start in the middle, where the guests are.
@@ -40,6 +41,7 @@ pub view Stage() {
       }
     </div>
   </section>
+  <ScrollCues/>
 }
 
 view Layer(children: view()) {
