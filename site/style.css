@@ -55,7 +55,8 @@ body { background: var(--night); }
 .desk .row { --gap: 0.4rem; flex-wrap: nowrap; }
 
 dialog.paper { width: min(42rem, 100vw - 1.5rem); max-width: none; background: var(--paper); color: var(--ink); }
-dialog.paper h2 { font: 700 1.5rem var(--font-heading); }
+dialog.confirm { color-scheme: light; background: var(--paper); color: var(--ink); }
+dialog.paper h2, dialog.confirm h2 { font: 700 1.5rem var(--font-heading); }
 dialog::backdrop { background: #100f2e99; backdrop-filter: none; }
 
 /* The clues stay readable beside a dialog. */
