@@ -304,3 +304,10 @@ test "whatever JSON is put among a save's entries, all the others are read" (
     }
   }
 }
+
+test "unreadable text that the storage can't hold twice is set aside once there's room" {
+  set_time_limit(120s)
+  damaged = "x".repeat(3_000_000)
+  tab = open_with(damaged, each("/", seagull))
+  expect tab.is_visible(notice) and tab.stored(:local, "roll-call.unread")?.size == damaged.size
+}
