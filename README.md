@@ -41,8 +41,8 @@ and so does an address that has a known hotel but no valid night.
 
 If an entry in a save can't be read, just that entry is lost, which is one night's marks, ticks or
 stamp. Text that isn't a JSON object starts the player afresh. Either way the page says so once, keeps
-the old text as `roll-call.unread`, and saves what it could read. A tab that's already open leaves the
-save as it is until it has something to add, since a later version may have written it.
+the old text as `roll-call.unread` if there's room, and saves what it could read. A tab that's already
+open leaves the save as it is until it has something to add, since a later version may have written it.
 
 One limit: a tab whose storage was full recovers by itself, unless another tab saves first. Then it
 may go on failing to save. It warns of that, and a reload loses its unsaved marks.

@@ -54,11 +54,13 @@ pub var outside_changes = 0
 live saved =
   storage.slot(slot_key, Register {}, from_text: rescue, on.outside_change: @outside_changes += 1)
 
+fn set_aside(text: Str) { _ = Storage.set(:local, "{slot_key}.unread", text) }
+
 // If the storage is full, this tries again once a save has worked.
 task keep_damaged_text {
   restart on @saved.value.damaged_text, @saved.has_failed
 
-  if @saved.value.damaged_text is some(text) { _ = Storage.set(:local, "{slot_key}.unread", text) }
+  if @saved.value.damaged_text is some(text) { set_aside(text) }
 }
 
 task report_damage {
@@ -72,6 +74,9 @@ task report_damage {
 task save_what_was_rescued {
   text = @saved.value.damaged_text else return
   _ = Storage.set_if_unchanged(:local, slot_key, text, json.encode(@saved.value))
+
+  // That may have made room for a copy that didn't fit before.
+  set_aside(text)
 }
 
 pub fn latest() -> Night { @saved.value.latest }
