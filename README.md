@@ -91,12 +91,18 @@ that the code never panics, or that the setter ever finishes.
 - **Splitting a queue** gives two that merge back into it (`wings.stet`), and the splits on offer are
   just those that fit the places on each side (`unshuffle.stet`).
 - **Fitting a queue around a corridor's guests** finds a way whenever there is one, and that way keeps
-  the order and moves none of them (`unshuffle.stet`). Picking out those guests, taking the nearest
-  rooms and penciling them in are only tested.
+  the order and moves none of them (`unshuffle.stet`). Deciding which of them could be in the queue,
+  taking the nearest rooms and penciling them in are only tested.
+- **Choosing among a hotel's begun nights** gives one if there is any. It's the last in the saved order
+  of changes, or the lowest if none is in that (`register.stet`). Keeping that order, and telling
+  whether a night is begun, are only tested.
+- **"Rub out everything"** happens only after a yes in a dialog (`app.stet`). That rests on Stet's
+  experimental model of a page. What it clears, and what Undo brings back, are only tested.
 
 In all of these, a statement is true if `Statement.holds` says so, and what's at a spot is what
-`Spot.truth` says. Those two are only tested, against the reader below. No proof covers state/, scene/
-or views/, so it's also only tested that the page passes the rules the right values, and shows their answers.
+`Spot.truth` says. Those two are only tested, against the reader below. Apart from the last two, no
+proof covers state/, scene/ or views/, so it's also only tested that the page passes the rules the
+right values, and shows their answers.
 
 ## What's only tested
 
@@ -110,6 +116,7 @@ or views/, so it's also only tested that the page passes the rules the right val
 - **Rule 9,** on drawn sheets in every hotel. On sheets with wrong marks too, and under every split,
   each dealt corridor is compared with a search of all its rooms.
 - **Rule 10,** with hand-written bad entries and drawn ones, in each part of a save.
+- **Rule 11,** on a hand-written save in each earlier layout.
 - That a puzzle is found for a night, and can be solved using at most two statements at a time, so
   that the porter finds a hint. Small puzzles are also checked by trying every guest in every room.
 - That the alarm is offered just when there's a verdict to give, and that only a smudge in the street
@@ -120,7 +127,7 @@ or views/, so it's also only tested that the page passes the rules the right val
 
 | In site/src | What it has |
 |-|-|
-| rules/ | The drill, the clues, the solver and the setter, with all the proved claims |
+| rules/ | The drill, the clues, the solver and the setter, with nearly all the proved claims |
 | scene/ | Where things go in the picture, and where each guest is at each moment of a replay |
 | state/ | The page's vars, and what changes them |
 | views/ | The HTML and SVG, each file with its own styles |

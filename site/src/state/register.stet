@@ -109,8 +109,8 @@ fn Register.is_begun(self, night: Night) -> Bool {
 fn Register.last_begun(self, venue: Venue) -> Night? {
   claim if result is some(chosen) { chosen.venue == venue and @is_begun(chosen) }
 
-  // No begun night is passed over, except for one that was changed later. Where neither has a
-  // known turn, it's for one with a lower number.
+  // A begun night is passed over only for one that was changed later or, if the save can't tell,
+  // for one with a lower number.
   claim every night: Night {
     if night.venue == venue and @is_begun(night) {
       result is some(chosen)
