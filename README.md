@@ -24,28 +24,60 @@ It's written in Stet, whose pages are experimental. It has only been tried in Ch
 - **Ask the porter** for a hint. He points to a mistake, or to the statements that settle something next.
 - **Sound the alarm** to watch your plan come downstairs, and see which clues it fits. Once a guest is
   in the street, the name under them is their own. The notebook shows whom the list expected.
-- **Rub out everything** asks first, and then clears the night's marks and ticks, but not its stamp.
-  One Undo brings both back. Ticking isn't itself a step, so Undo and Redo leave other ticks alone.
+- **Rub out everything** asks first, and then clears the night's marks, notes and ticks, but not its
+  stamp. One Undo brings them all back. Ticking isn't itself a step, so Undo and Redo leave other ticks
+  alone.
 - On a phone, a wide hotel scrolls sideways, with a cue at each side where more of it is hidden.
 
 There are six hotels, of 6 to 14 rooms. Each sets a puzzle from the night's number, which is in the
-address, so a link shares it. The largest takes about a second to set. Your marks, ticks and solved
-nights are kept in the browser, and shared by its tabs. The undo history lasts until you leave the
+address, so a link shares it. The largest takes about a second to set. Your marks, notes, ticks and
+solved nights are kept in the browser, and shared by its tabs. The undo history lasts until you leave the
 puzzle, or another tab changes it.
 
-A night is *begun* if it's unsolved, and has a mark or a tick. A hotel's card opens the begun night
-whose marks or ticks were changed last, or else its first unsolved night. Where an older save can't
+A night is *begun* if it's unsolved, and has a mark, a note or a tick. A hotel's card opens the begun
+night where one of those was changed last, or else its first unsolved night. Where an older save can't
 tell which was last, it takes the lowest number. The open hotel's card keeps the open night, if that's
 unsolved. Each card names its night, and says if it's begun. The "On to" link chooses in the same way,
 and so does an address that has a known hotel but no valid night.
 
-If an entry in a save can't be read, just that entry is lost, which is one night's marks, ticks or
-stamp. Text that isn't a JSON object starts the player afresh. Either way the page says so once, keeps
+If an entry in a save can't be read, just that entry is lost, which is one night's marks, notes,
+ticks or stamp. Text that isn't a JSON object starts the player afresh. Either way the page says so once, keeps
 the old text as `roll-call.unread` if there's room, and saves what it could read. A tab that's already
 open leaves the save as it is until it has something to add, since a later version may have written it.
 
 One limit: a tab whose storage was full recovers by itself, unless another tab saves first. Then it
-may go on failing to save. It warns of that, and a reload loses its unsaved marks.
+may go on failing to save. It warns of that, and a reload loses its unsaved marks and notes.
+
+## Notes
+
+A note is "maybe" or "not", on one spot, about one guest or about nobody. It isn't a mark, and houses
+nobody. The **Notes** button, or N, turns noting on and off, and it's off whenever a night opens. While
+it's on:
+
+- Pressing a blank spot steps the note on the guest in hand from none to "maybe", to "not", and back.
+  They stay in hand. With nobody in hand, it steps the note on nobody.
+- Typing an initial or X steps that note, and Delete clears the notes that the spot shows. Those leave
+  the hand as it is, and so does undoing or redoing a note.
+- Dropping a dragged guest steps their note, and lets go of them.
+- Pressing a guest picks them up, or puts them back if that's where they were just picked up.
+- A smudge takes notes on unlisted guests only. "Rub out", dealing and "Show me" still work on marks.
+
+**Marks hide notes.** A mark hides all its spot's notes, and a guest's mark hides the notes on them in
+the rest of that row, which is all the rooms, or one queue. Hidden notes are kept, and show again when
+the mark goes. A note that would be hidden can't be written or stepped, and the bar says why.
+
+**Reading them.** A "maybe" is an initial in a light circle, a "not" is one struck through in a dark
+square, and a dash stands for nobody. Those on the guest in hand are gold. If a spot's notes don't all
+fit, it has a button such as "+7", which lists them all and changes nothing. The note that a press would
+step is always among those drawn. A replay shows none.
+
+**The porter checks a "not",** which is wrong if it denies what's truly at its spot. He ignores a
+"maybe", and hidden notes. Unless the rooms are already right, he points to wrong marks first, then to
+wrong notes, and otherwise gives the hint that he'd give with no notes. "Rub out" removes just the wrong
+notes, and a spot stops glowing once its wrong note is gone or hidden. He drops the subject once every
+guest has a room, so that a note never stands in the way of the alarm.
+
+Each change to a note is one step in the same Undo history as the marks.
 
 ## The rules
 
@@ -57,11 +89,16 @@ may go on failing to save. It warns of that, and a reload loses its unsaved mark
 5. The clues distinguish the placement of the vacancies from every other.
 6. A statement means what its words say, and the chatter after it is never a clue.
 7. What a hint names is enough to settle its spots. It's withdrawn if a mark that was there when it
-   was given is changed or rubbed out, unless it's pointing out mistakes.
+   was given is changed or rubbed out, unless it's pointing out mistakes. Changing a note doesn't
+   withdraw it.
 8. A night's puzzle never changes, since links and saved marks refer to it.
 9. On a sheet with no wrong marks, dealing a queue by its true split never moves or rubs out a mark.
-10. An unreadable entry for one night never costs another night's marks, ticks or stamp.
+10. An unreadable entry for one night never costs another night's marks, notes, ticks or stamp, and
+    an unreadable entry of notes costs only that night's notes.
 11. A save from an earlier version opens with all that it holds.
+12. Writing, moving, dealing or rubbing out a mark, and "Show me", never change or lose a note.
+13. Notes never change a mark, a deal or a verdict, and the porter never calls a true note wrong.
+14. Two tabs' changes to different notes both survive.
 
 Rule 5 means that exactly one plan fits the clues. The list alone can never do that, since
 any placement of the vacancies can give any order outside. That's why the guests also make statements.
