@@ -1,0 +1,88 @@
+// The player's "maybe"s and "not"s. They're kept apart from the sheet, so nothing that writes a
+// mark can touch a note, and nothing that reads the marks can see one.
+import json { Json }
+import ./guests { Guest }
+import ./sheet { Sheet }
+import ./spots { Mark, Spot }
+
+pub table Note | word: Str {
+  maybe        | "maybe"
+  denied       | "not"
+}
+
+pub Note is Json
+
+// A spot, and who a note there is about.
+pub type Topic = (Spot, Mark)
+
+pub data Notes { written: Map<Topic, Note> = Map() }
+
+pub fn Notes.get(self, spot: Spot, about: Mark) -> Note? { @written.get((spot, about)) }
+
+// A mark hides its spot's notes, and a guest's mark hides the notes on them all along that row.
+pub spec fn is_hidden(work: Sheet, spot: Spot, about: Mark) -> Bool {
+  any marked, mark in work.marks {
+    marked == spot or (mark == about and mark != :nobody and marked.shares_row(spot))
+  }
+}
+
+// The spot whose mark would hide such a note.
+pub fn hidden_by(work: Sheet, spot: Spot, about: Mark) -> Spot? {
+  claim (result is not none) == is_hidden(work, spot, about)
+
+  if work.marks.has(spot) { return spot }
+  if about is :guest(guest) { work.find(guest, spot) } else { none }
+}
+
+pub fn Notes.shown(self, work: Sheet, spot: Spot, about: Mark) -> Note? {
+  note = try @get(spot, about)
+  if hidden_by(work, spot, about) is none { note } else { none }
+}
+
+// The maybes and then the nots, each alphabetically with nobody last.
+pub fn Notes.shown_at(self, work: Sheet, spot: Spot) -> List<(Mark, Note)> {
+  claim every about: Mark {
+    every note: Note {
+      result.has((about, note)) == (@get(spot, about) == note and not is_hidden(work, spot, about))
+    }
+  }
+
+  subjects = Guest.all.map(guest => Mark.guest(guest)) + [Mark.nobody]
+  found = subjects.filter_map(about => @shown(work, spot, about).map(note => (about, note)))
+  found.sorted_by(((_, note)) => Int(note))
+}
+
+// Goes from none to "maybe", to "not", and back to none. A hidden note stays as it is.
+pub fn Notes.step(edit self, work: Sheet, spot: Spot, about: Mark) {
+  spec was = (old self).get(spot, about)
+  claim if is_hidden(work, spot, about) {
+    identical(self, old self)
+  } else {
+    (@get(spot, about) == :maybe) == (was is none)
+      and (@get(spot, about) == :denied) == (was == :maybe)
+  }
+
+  claim every other: Topic {
+    other == (spot, about) or @written.get(other) == (old @written).get(other)
+  }
+
+  if hidden_by(work, spot, about) is not none { return }
+  match @get(spot, about) {
+    none => @written[(spot, about)] = :maybe
+    some(:maybe) => @written[(spot, about)] = :denied
+    some(:denied) => @written.retain((topic, _) => topic != (spot, about))
+  }
+}
+
+// Clears the notes that a spot shows, and keeps those that are hidden there.
+pub fn Notes.clear_shown(edit self, work: Sheet, spot: Spot) {
+  claim every topic: Topic {
+    if topic.0 == spot and not is_hidden(work, spot, topic.1) {
+      not @written.has(topic)
+    } else {
+      @written.get(topic) == (old @written).get(topic)
+    }
+  }
+
+  @written.retain((topic, _) => topic.0 != spot or hidden_by(work, spot, topic.1) is not none)
+}
