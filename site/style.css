@@ -81,6 +81,8 @@ dialog::backdrop { background: #100f2e99; backdrop-filter: none; }
 
 @media (max-width: 36rem) {
   .desk { flex-wrap: wrap; align-content: space-between; min-height: 7rem; padding-inline: 0.6rem; }
-  .desk .row { --gap: 0.2rem; flex: 1 0 100%; justify-content: end; }
+  .desk p { flex-basis: calc(100% - 3.25rem); }
+  .desk .row { --gap: 0.2rem; order: 1; flex: 1 0 auto; justify-content: end; }
+  .desk .tools { flex: none; }
   .desk input[type="range"] { flex: 1; width: 0; }
 }

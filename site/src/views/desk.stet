@@ -11,6 +11,7 @@ import ./replay_controls { ReplayControls }
 
 pub view Desk() {
   <footer class="desk" tabindex="-1">
+    if replay.showing is none { <Tools/> }
     if replay.showing is some(shown) {
       <ReplayControls shown={shown}/>
     } else if hand.held is some(held) {
@@ -21,6 +22,30 @@ pub view Desk() {
       <Working/>
     }
   </footer>
+}
+
+// These keep their places, whatever else the bar is showing.
+view Tools() {
+  <div class="row tools">
+    <button
+      class="ghost icon"
+      aria-label="Undo"
+      data-tip="Undo"
+      disabled={not game.history.can_undo()}
+      on.click={game.undo_change()}
+    >
+      <Icon name={icons.undo_2}/>
+    </button>
+    <button
+      class="ghost icon"
+      aria-label="Redo"
+      data-tip="Redo"
+      disabled={not game.history.can_redo()}
+      on.click={game.redo_change()}
+    >
+      <Icon name={icons.redo_2}/>
+    </button>
+  </div>
 }
 
 view Holding(held: Held) {
@@ -50,24 +75,6 @@ view Advice(hint: Hint) {
 view Working() {
   <p role="status">{hand.refusal else progress()}</p>
   <div class="row">
-    <button
-      class="ghost icon"
-      aria-label="Undo"
-      data-tip="Undo"
-      disabled={not game.history.can_undo()}
-      on.click={game.undo_change()}
-    >
-      <Icon name={icons.undo_2}/>
-    </button>
-    <button
-      class="ghost icon"
-      aria-label="Redo"
-      data-tip="Redo"
-      disabled={not game.history.can_redo()}
-      on.click={game.redo_change()}
-    >
-      <Icon name={icons.redo_2}/>
-    </button>
     <button
       class="ghost icon"
       aria-label="Rub out everything"

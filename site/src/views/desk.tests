@@ -54,3 +54,13 @@ test "each refusal is given in the same words with either kind of hint, and the 
     tab.click("Thank you")
   }
 }
+
+test "Undo and Redo stay in reach while a guest is in hand or a hint shows" {
+  set_time_limit(120s)
+  tab = open_tab(seagull)
+  playing.make_a_start(tab)
+  tab.click(each("Unlisted: Hana", "Ask the porter"))
+  (step, left) = each(("Undo", "blank blank"), ("Redo", "Dev Kofi"))
+  tab.click(step)
+  expect playing.marks(tab, "Room", [201, 101]) == left
+}
