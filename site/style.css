@@ -51,6 +51,7 @@ body { background: var(--night); }
   outline: none;
 }
 
+.desk.noting { background: #3a2f3a; box-shadow: inset 0 3px var(--gold); }
 .desk p { flex: 1; margin: 0; line-height: 1.3; color: var(--paper); }
 .desk .row { --gap: 0.4rem; flex-wrap: nowrap; }
 
@@ -79,10 +80,18 @@ dialog::backdrop { background: #100f2e99; backdrop-filter: none; }
   .game .notebook { border-left: none; }
 }
 
-@media (max-width: 36rem) {
-  .desk { flex-wrap: wrap; align-content: space-between; min-height: 7rem; padding-inline: 0.6rem; }
+/* Where the bar is too short for its words and its buttons, each has a line. */
+@media (max-width: 52rem), (60rem < width <= 72rem) {
+  .desk { flex-wrap: wrap; align-content: space-between; min-height: 6.5rem; }
   .desk p { flex-basis: calc(100% - 3.25rem); }
-  .desk .row { --gap: 0.2rem; order: 1; flex: 1 0 auto; justify-content: end; }
+  .desk .row { order: 1; flex: 1 0 auto; justify-content: end; }
   .desk .tools { flex: none; }
+}
+
+@media (max-width: 36rem) {
+  .desk { column-gap: 0.4rem; min-height: 7rem; padding-inline: 0.6rem; }
+  .desk .row { --gap: 0.2rem; }
+  .desk .row > button:not(.icon) { padding-inline: 0.6rem; }
+  .desk .alarm svg { display: none; }
   .desk input[type="range"] { flex: 1; width: 0; }
 }

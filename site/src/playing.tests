@@ -25,6 +25,19 @@ pub fn marks(tab: BrowserTab, row: Str, numbers: [Int]) -> Text {
     .join(" ")
 }
 
+// A spot's whole spoken name.
+pub fn reads(tab: BrowserTab, title: Str) -> Text { tab.name_of(spot(title)) }
+
+pub fn is_noting(tab: BrowserTab) -> Bool { tab.attribute("Notes", "aria-pressed") == "true" }
+
+// Types each of these letters on a spot.
+pub fn type_on(tab: BrowserTab, title: Str, letters: Str) {
+  for letter in letters.chars { tab.press_in(spot(title), "{letter}") }
+}
+
+// The same with noting turned on, and then off again.
+pub fn note(tab: BrowserTab, title: Str, letters: Str) { type_on(tab, title, "n{letters}n") }
+
 pub fn rooms(tab: BrowserTab) -> Text {
   marks(tab, "Room", [201, 202, 203, 204, 205, 101, 102, 103])
 }

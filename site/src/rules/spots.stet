@@ -69,6 +69,12 @@ pub fn Spot.truth(self, drill: Drill) -> Mark {
   if occupant is some(guest) { :guest(guest) } else { :nobody }
 }
 
+pub table Spot.word_for(self, mark: Mark) -> Text {
+  _        | :guest(guest) => guest.title
+  :room(_) | :nobody       => "vacant"
+  _        | :nobody       => "nobody"
+}
+
 pub fn Spot.title(self, clues: Clues) -> Text {
   match self {
     :room(room) => "Room {clues.hotel.rooms[room].number}"

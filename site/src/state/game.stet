@@ -1,6 +1,7 @@
 // The puzzle that's open, and the player's work on it.
 import router
 import extra/undo
+import ../rules/notes { Notes }
 import ../rules/puzzle { houses_everyone }
 import ../rules/setter
 import ../rules/sheet { Sheet }
@@ -17,12 +18,13 @@ pub live frame = @scene.frame()
 
 // What Undo and Redo step through. Ticking isn't a step, so the only ticks here are those that each
 // `clear` has taken, added at the end.
-pub data Work { sheet: Sheet, cleared_ticks: List<Int> = [] }
+pub data Work { sheet: Sheet, notes: Notes = Notes {}, cleared_ticks: List<Int> = [] }
 
 var work = Work { sheet: register.sheet_for(@night, @clues) }
 pub var history = undo.History<Work>.new()
 
 pub live sheet = @work.sheet
+pub live notes = @work.notes
 pub live ticks = register.ticks_for(@night)
 
 pub live plan = @sheet.plan(@clues)
@@ -31,6 +33,7 @@ pub live homeless = @clues.guests.count(guest => not @plan.has(guest))
 // However the marks got there, the alarm is offered just when the clerk has a verdict to give.
 tested claim (@homeless == 0) == houses_everyone(@plan, @clues.guests)
 tested claim every spot, mark in @sheet.marks { spot.accepts(@clues, mark) }
+tested claim every topic, _ in @notes.written { topic.0.accepts(@clues, topic.1) }
 
 fn night_on_arrival() -> Night {
   venue = venue_in_address() else return register.latest()
@@ -53,10 +56,13 @@ pub fn open(wanted: Night) {
 
 pub fn change(make_change: fn(edit Sheet)) { take_step(it => make_change(edit it.sheet)) }
 
+pub fn change_notes(make_change: fn(edit Notes)) { take_step(it => make_change(edit it.notes)) }
+
 pub fn clear() {
   ticked = copy @ticks
   take_step(it => {
     it.sheet = Sheet()
+    it.notes = Notes {}
     it.cleared_ticks.extend(ticked)
   })
 }

@@ -82,3 +82,17 @@ test "a question that's left by Back rubs out neither night" {
   tab.forward()
   expect playing.ticked(tab) == "[2]"
 }
+
+test "rubbing out everything takes hidden notes too, and one Undo brings all back" {
+  set_time_limit(120s)
+  tab = open_tab(seagull)
+  playing.note(tab, "Room 201", "h")
+  place(tab, "Dev", "Room 201")
+  tick(tab, 1)
+  rub_out_everything(tab)
+  expect kept(tab) == "blank []" and tab.is_disabled("Rub out everything")
+  tab.click("Undo")
+  expect kept(tab) == "Dev [1]"
+  tab.press_in(playing.spot("Room 201"), "delete")
+  expect kept(tab) == "blank, maybe Hana [1]"
+}

@@ -6,28 +6,33 @@ import ./hand
 import ./porter
 import ./replay
 
-pub type Shortcut = undo | redo | let_go
+pub type Shortcut = undo | redo | let_go | notes
 
 pub const commands: List<shortcuts.Command<Shortcut>> = [
   shortcuts.Command { id: :undo, label: "Undo", keys: "mod+z" },
   shortcuts.Command { id: :redo, label: "Redo", keys: "mod+shift+z" },
   shortcuts.Command { id: :let_go, label: "Never mind", keys: "escape" },
+  shortcuts.Command { id: :notes, label: "Notes", keys: "n" },
 ]
+
+// N works as a capital too, like an initial. That needs no line in the help.
+const capital_n = shortcuts.Command { id: Shortcut.notes, label: "Notes", keys: "shift+n" }
 
 var listener = shortcuts.Listener()
 
 pub fn press_anywhere(event: KeyEvent) {
-  shortcut = @listener.press(event, commands) else return
+  shortcut = @listener.press(event, commands + [capital_n]) else return
   if replay.showing is not none {
     if shortcut == :let_go { replay.close() }
     return
   }
 
-  hand.let_go()
+  if shortcut == :let_go or (shortcut != :notes and not hand.is_noting) { hand.let_go() }
   match shortcut {
     :undo => game.undo_change()
     :redo => game.redo_change()
     :let_go => porter.dismiss()
+    :notes => hand.set_noting(not hand.is_noting)
   }
 }
 
@@ -38,13 +43,12 @@ pub fn press_on(spot: Spot, event: KeyEvent) {
     "ArrowRight" => move_focus(spot, 1, 0)
     "ArrowUp" => move_focus(spot, 0, -1)
     "ArrowDown" => move_focus(spot, 0, 1)
-    "Backspace" | "Delete" => hand.rub_out(spot)
-    "x" | "X" => hand.toggle_nobody(spot)
+    "Backspace" | "Delete" => hand.delete(spot)
+    "x" | "X" => hand.write(spot, :nobody)
     else => {
       guest =
         game.clues.guests.first_where(it => it.initial() == event.key.upper_ascii()) else return
-      hand.pick_up(guest, none)
-      hand.put_down(spot)
+      hand.write(spot, :guest(guest))
     }
   }
 

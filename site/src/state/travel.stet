@@ -18,6 +18,7 @@ task follow_address {
 
   if wanted == game.night { return }
   hand.let_go()
+  hand.set_noting(false)
   porter.dismiss()
   replay.close()
   game.open(wanted)

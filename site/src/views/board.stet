@@ -1,5 +1,6 @@
 // The rooms, the scratch queues and the guests outside, as buttons over the drawing.
 import ../rules/guests { Guest }
+import ../rules/notes { Note }
 import ../rules/spots { Mark, Spot }
 import ../scene/layout { road_y }
 import ../state/game
@@ -44,6 +45,7 @@ pub view Board() {
 view SpotButton(spot: Spot) {
   live mark = game.sheet.shown(game.clues, spot)
   live guest: Guest? = if @mark is some(:guest(occupant)) { occupant } else { none }
+  live noted = game.notes.shown_at(game.sheet, spot)
   live is_outside = spot.is_in_street(game.clues)
 
   area = game.scene.spots[spot]
@@ -57,7 +59,7 @@ view SpotButton(spot: Spot) {
       class.traced={@guest is not none and hand.held?.guest == @guest}
       class.hinted={porter.hint is some(hint) and hint.spots.has(spot)}
       data-spot={spot.title(game.clues)}
-      aria-label="{spot.title(game.clues)}: {describe(spot, @mark)}"
+      aria-label="{spot.title(game.clues)}: {describe(spot, @mark, @noted)}"
       aria-pressed={hand.held?.from == spot}
       on.click={hand.press(spot)}
       on.pointerdown={
@@ -85,11 +87,10 @@ view SpotButton(spot: Spot) {
   </Overlay>
 }
 
-table describe(spot: Spot, mark: Mark?) -> Text {
-  _        | none                => "blank"
-  _        | some(:guest(guest)) => guest.title
-  :room(_) | some(:nobody)       => "vacant"
-  _        | some(:nobody)       => "nobody"
+fn describe(spot: Spot, mark: Mark?, noted: [(Mark, Note)]) -> Text {
+  var words: Text = if mark is some(written) { spot.word_for(written) } else { "blank" }
+  for (about, note) in noted { words.add(", {note.word} {spot.word_for(about)}") }
+  words
 }
 
 view UnlistedButton(guest: Guest) {

@@ -10,14 +10,15 @@ import ./figure { Face }
 import ./replay_controls { ReplayControls }
 
 pub view Desk() {
-  <footer class="desk" tabindex="-1">
+  <footer class="desk" class.noting={hand.is_noting and replay.showing is none} tabindex="-1">
     if replay.showing is none { <Tools/> }
     if replay.showing is some(shown) {
       <ReplayControls shown={shown}/>
+    } else if porter.hint is some(hint) and (hand.held is none or hand.is_noting) {
+      // A guest stays in hand from one note to the next, and mustn't keep the hint out of reach.
+      <Advice hint={hint}/>
     } else if hand.held is some(held) {
       <Holding held={held}/>
-    } else if porter.hint is some(hint) {
-      <Advice hint={hint}/>
     } else {
       <Working/>
     }
@@ -27,6 +28,16 @@ pub view Desk() {
 // These keep their places, whatever else the bar is showing.
 view Tools() {
   <div class="row tools">
+    <button
+      class.primary={hand.is_noting}
+      aria-label="Notes"
+      aria-pressed={hand.is_noting}
+      data-tip="Write notes"
+      data-tip-keys="N"
+      on.click={hand.set_noting(not hand.is_noting)}
+    >
+      <Icon name={icons.pencil}/><span class="wide-only">"Notes"</span>
+    </button>
     <button
       class="ghost icon"
       aria-label="Undo"
@@ -50,7 +61,16 @@ view Tools() {
 
 view Holding(held: Held) {
   <Face guest={held.guest}/>
-  <p role="status">"Where was {held.guest.title}? Choose a door, or a place in a queue."</p>
+  <p role="status">
+    if hand.is_noting {
+      {
+        hand.refusal
+          else "Noting {held.guest.title}. Choose a spot once for “maybe”, and twice for “not”."
+      }
+    } else {
+      "Where was {held.guest.title}? Choose a door, or a place in a queue."
+    }
+  </p>
   <div class="row">
     if held.from is some(spot) and game.sheet.marks.has(spot) {
       <button on.click={hand.rub_out(spot)}><Icon name={icons.eraser}/>"Rub out"</button>
@@ -60,15 +80,24 @@ view Holding(held: Held) {
 }
 
 view Advice(hint: Hint) {
+  if hand.held is some(held) { <Face guest={held.guest}/> }
   <p role="status">
-    if hand.refusal is some(reason) { "{reason} " }
+    if hand.refusal is some(reason) {
+      "{reason} "
+    } else if hand.held is some(held) {
+      "Noting {held.guest.title}. "
+    }
     {hint.words()}
   </p>
   <div class="row">
     <button on.click={porter.accept()}>
       if hint.reason == :mistake { "Rub out" } else { "Show me" }
     </button>
-    <button on.click={porter.dismiss()}>"Thank you"</button>
+    if hand.held is none {
+      <button on.click={porter.dismiss()}>"Thank you"</button>
+    } else {
+      <button on.click={hand.let_go()}>"Never mind"</button>
+    }
   </div>
 }
 
@@ -79,7 +108,9 @@ view Working() {
       class="ghost icon"
       aria-label="Rub out everything"
       data-tip="Rub out everything"
-      disabled={game.sheet.marks.is_empty() and game.ticks.is_empty()}
+      disabled={
+        game.sheet.marks.is_empty() and game.notes.written.is_empty() and game.ticks.is_empty()
+      }
       on.click={ask_to_clear()}
     >
       <Icon name={icons.eraser}/>
@@ -98,7 +129,7 @@ action ask_to_clear() {
 
   is_sure = await dialog.confirm(
     "Rub out everything?",
-    detail: "This clears the night's marks, and your ticks on its statements.",
+    detail: "This clears the night's marks and notes, and your ticks on its statements.",
     accept: "Rub it all out",
     is_destructive: true,
   )
@@ -107,6 +138,10 @@ action ask_to_clear() {
 }
 
 fn progress() -> Text {
+  if hand.is_noting {
+    return "Notes are on. Pick a guest and then a spot, or just a spot for nobody."
+  }
+
   if game.homeless == game.clues.guests.size {
     return "Pick a guest from the street, and then the room you think was theirs."
   }

@@ -1,4 +1,4 @@
-import test_tabs { open_tab }
+import test_tabs { css, open_tab }
 import ../playing { Move, house, place, seagull, spot, status, true_rooms }
 
 with test_tabs
@@ -63,4 +63,18 @@ test "Undo and Redo stay in reach while a guest is in hand or a hint shows" {
   (step, left) = each(("Undo", "blank blank"), ("Redo", "Dev Kofi"))
   tab.click(step)
   expect playing.marks(tab, "Room", [201, 101]) == left
+}
+
+test "the bar's buttons share a line, and Notes keeps its place, whatever the bar shows" {
+  set_time_limit(120s)
+  tab = open_tab(seagull)
+  tab.resize(each(360, 600, 970, 1280), 800)
+  place(tab, "Dev", "Room 201")
+  first = tab.bounding_box("Notes")
+  for target in [spot("Room 201"), "Notes", "Never mind", "Ask the porter", spot("Street 1")] {
+    tab.click(target)
+    notes = tab.bounding_box("Notes")
+    expect notes.x == first.x and not tab.overflows_horizontally(css("html"))
+    expect tab.bounding_boxes(css(".desk button")).all(box => (box.y - notes.y).abs() < 2.0)
+  }
 }
