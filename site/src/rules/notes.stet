@@ -86,3 +86,19 @@ pub fn Notes.clear_shown(edit self, work: Sheet, spot: Spot) {
 
   @written.retain((topic, _) => topic.0 != spot or hidden_by(work, spot, topic.1) is not none)
 }
+
+// Makes the change that turned `before` into `after`, among notes that may have other work in them.
+pub fn Notes.repeat_change(edit self, before: Notes, after: Notes) {
+  claim every topic: Topic {
+    if before.written.get(topic) == after.written.get(topic) {
+      @written.get(topic) == (old @written).get(topic)
+    } else {
+      @written.get(topic) == after.written.get(topic)
+    }
+  }
+
+  @written.retain((topic, _) => after.written.has(topic) or not before.written.has(topic))
+  for topic, note in after.written {
+    if before.written.get(topic) != note { @written[topic] = note }
+  }
+}

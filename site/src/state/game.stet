@@ -18,9 +18,9 @@ pub live frame = @scene.frame()
 
 // What Undo and Redo step through. Ticking isn't a step, so the only ticks here are those that each
 // `clear` has taken, added at the end.
-pub data Work { sheet: Sheet, notes: Notes = Notes {}, cleared_ticks: List<Int> = [] }
+pub data Work { sheet: Sheet, notes: Notes, cleared_ticks: List<Int> = [] }
 
-var work = Work { sheet: register.sheet_for(@night, @clues) }
+var work = saved_work()
 pub var history = undo.History<Work>.new()
 
 pub live sheet = @work.sheet
@@ -48,9 +48,13 @@ pub fn night_in_address() -> Night? {
   Night { venue, number: try NightNumber.of(number) }
 }
 
+fn saved_work() -> Work {
+  Work { sheet: register.sheet_for(@night, @clues), notes: register.notes_for(@night, @clues) }
+}
+
 pub fn open(wanted: Night) {
   @night = wanted
-  @work = Work { sheet: register.sheet_for(@night, @clues) }
+  @work = saved_work()
   @history.clear()
 }
 
@@ -85,6 +89,7 @@ pub fn redo_change() {
 
 fn save_since(before: Work) {
   register.save_change(@night, @clues, before.sheet, @sheet)
+  register.save_notes(@night, @clues, before.notes, @notes)
   in_both = min(before.cleared_ticks.size, @work.cleared_ticks.size)
   for statement in before.cleared_ticks[in_both..] { register.save_tick(@night, statement, true) }
   for statement in @work.cleared_ticks[in_both..] { register.save_tick(@night, statement, false) }
@@ -100,9 +105,9 @@ task remember_night {
 task follow_other_tabs {
   restart on register.outside_changes
 
-  theirs = register.sheet_for(@night, @clues)
-  if theirs != @sheet {
-    @work = Work { sheet: theirs }
+  theirs = saved_work()
+  if theirs.sheet != @sheet or theirs.notes != @notes {
+    @work = theirs
     @history.clear()
   }
 }

@@ -2,6 +2,7 @@
 import json { Json }
 import storage
 import widgets/toasts
+import ../rules/notes { Note, Notes, Topic }
 import ../rules/puzzle { Clues }
 import ../rules/sheet { Sheet }
 import ../rules/spots { Mark, Spot }
@@ -13,9 +14,10 @@ data Register {
   latest: Night = Night { venue: :slippers, number: 1 },
   solved: List<Night> = [],
   sheets: Map<Night, Map<Spot, Mark>> = Map(),
+  notes: Map<Night, Map<Topic, Note>> = Map(),
   // The statements that are ticked off, by their places in the night's list of them.
   ticks: Map<Night, List<Int>> = Map(),
-  // Nights in the order that their marks or ticks were last changed. Older saves don't have it.
+  // Nights in the order that their marks, notes or ticks were last changed. Older saves lack it.
   changed: List<Night> = [],
   // The text that this was rescued from, if some of it couldn't be read.
   damaged_text: Text? = none,
@@ -34,6 +36,7 @@ fn rescue(text: Str) -> Register? {
     latest: json.try_decode<Night>(parts.at("latest").json()) else afresh.latest,
     solved: readable<Night>(parts.at("solved")),
     sheets: Map.of(readable<(Night, Map<Spot, Mark>)>(parts.at("sheets")), entry => entry),
+    notes: Map.of(readable<(Night, Map<Topic, Note>)>(parts.at("notes")), entry => entry),
     ticks: Map.of(readable<(Night, List<Int>)>(parts.at("ticks")), entry => entry),
     changed: readable<Night>(parts.at("changed")),
   }
@@ -102,8 +105,9 @@ pub fn night_to_resume(venue: Venue) -> Night {
 
 fn Register.is_begun(self, night: Night) -> Bool {
   has_marks = @sheets.get(night) is some(marks) and not marks.is_empty()
+  has_notes = @notes.get(night) is some(written) and not written.is_empty()
   has_ticks = @ticks.get(night) is some(ticked) and not ticked.is_empty()
-  (has_marks or has_ticks) and not @solved.has(night)
+  (has_marks or has_notes or has_ticks) and not @solved.has(night)
 }
 
 fn Register.last_begun(self, venue: Venue) -> Night? {
@@ -125,7 +129,9 @@ fn Register.last_begun(self, venue: Venue) -> Night? {
   }
 
   if @changed.last_where(it => it.venue == venue and @is_begun(it)) is some(night) { return night }
-  begun = (@sheets.keys() + @ticks.keys()).filter(it => it.venue == venue and @is_begun(it))
+  begun = (@sheets.keys() + @notes.keys() + @ticks.keys()).filter(
+    it => it.venue == venue and @is_begun(it)
+  )
   begun.min_by(it => it.number)
 }
 
@@ -142,11 +148,15 @@ fn Register.sheet(self, night: Night, clues: Clues) -> Sheet {
   marks = @sheets.get(night) else return work
   known_spots = spots.all(clues)
   for spot, mark in marks {
-    if mark is :guest(guest) and not clues.guests.has(guest) { continue }
-    if known_spots.has(spot) and spot.accepts(clues, mark) { work.put(spot, mark) }
+    if belongs(clues, known_spots, spot, mark) { work.put(spot, mark) }
   }
 
   work
+}
+
+fn belongs(clues: Clues, known_spots: [Spot], spot: Spot, mark: Mark) -> Bool {
+  if mark is :guest(guest) and not clues.guests.has(guest) { return false }
+  known_spots.has(spot) and spot.accepts(clues, mark)
 }
 
 // A tab that was asleep may have missed another's saves, so it saves only what it has changed.
@@ -156,6 +166,26 @@ pub fn save_change(night: Night, clues: Clues, before: Sheet, after: Sheet) {
     newest.repeat_change(before, after)
     it.sheets[night] = newest.marks
     if before != after { it.note_change(night) }
+  })
+}
+
+pub fn notes_for(night: Night, clues: Clues) -> Notes { @saved.value.notes_on(night, clues) }
+
+fn Register.notes_on(self, night: Night, clues: Clues) -> Notes {
+  var written = @notes.get(night) else return Notes {}
+  known_spots = spots.all(clues)
+  written.retain((topic, _) => belongs(clues, known_spots, topic.0, topic.1))
+  Notes { written }
+}
+
+// As with marks, a tab saves only the notes that it has changed.
+pub fn save_notes(night: Night, clues: Clues, before: Notes, after: Notes) {
+  if before == after { return }
+  @saved.change(it => {
+    var newest = it.notes_on(night, clues)
+    newest.repeat_change(before, after)
+    it.notes[night] = newest.written
+    it.note_change(night)
   })
 }
 

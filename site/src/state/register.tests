@@ -1,6 +1,6 @@
 import test_tabs { BrowserTab, css, open_blank_tab, open_tab }
 import ../playing {
-  Move, house, marks, open_with, place, rooms, run_drill, seagull, spot, true_rooms,
+  Move, house, marks, note, open_with, place, reads, rooms, run_drill, seagull, spot, true_rooms,
 }
 
 with test_tabs
@@ -182,11 +182,12 @@ test "an unknown guest and an unknown hotel cost only their own nights" {
 }
 
 // Each "@" is where a bad entry can go. The Two Slippers has a stamp on nights 1 and 3, and night 2
-// has a vacancy and a tick.
+// has a vacancy, a note and a tick.
 const sound_parts: List<Text> = [
   `"latest":{"venue":"slippers","number":2}`,
   `"solved":[@{"venue":"slippers","number":1},@{"venue":"slippers","number":3}]`,
   `"sheets":[@[{"venue":"slippers","number":2},[[{"room":0},"nobody"]]],@[{"venue":"gables","number":4},[[{"queue":[0,1]},{"guest":"ada"}]]]]`,
+  `"notes":[@[{"venue":"slippers","number":2},[[[{"room":3},"nobody"],"denied"]]],@[{"venue":"gables","number":6},[[[{"queue":[0,1]},{"guest":"ada"}],"maybe"]]]]`,
   `"ticks":[@[{"venue":"slippers","number":2},[0]],@[{"venue":"gables","number":5},[2,1]]]`,
   `"changed":[@{"venue":"gables","number":5},@{"venue":"slippers","number":2}]`,
 ]
@@ -206,6 +207,7 @@ const bad_entries: List<Text> = [
   `[{"venue":"slippers","number":9},[[{"room":0},{"guest":"zed"}]]]`,
   `[{"venue":"slippers","number":9},[[{"attic":0},"nobody"]]]`,
   `[{"venue":"slippers","number":9},[0.5]]`,
+  `[{"venue":"slippers","number":9},[[[{"room":0},"nobody"],"surely"]]]`,
   "[".repeat(200) + "]".repeat(200),
 ]
 
@@ -299,6 +301,7 @@ test "whatever JSON is put among a save's entries, all the others are read" (
       found = rescue(save_with(bad, part)) else panic("nothing was read")
       expect found.latest == sound.latest and sound.solved.all(night => found.solved.has(night))
       expect sound.sheets.all((night, marks) => found.sheets.get(night) == marks)
+      expect sound.notes.all((night, written) => found.notes.get(night) == written)
       expect sound.ticks.all((night, ticked) => found.ticks.get(night) == ticked)
       expect found.changed == sound.changed
     }
@@ -310,4 +313,126 @@ test "unreadable text that the storage can't hold twice is set aside once there'
   damaged = "x".repeat(3_000_000)
   tab = open_with(damaged, each("/", seagull))
   expect tab.is_visible(notice) and tab.stored(:local, "roll-call.unread")?.size == damaged.size
+}
+
+test "hidden notes outlast a reload, and show again when the mark goes" {
+  set_time_limit(120s)
+  tab = open_tab(seagull)
+  for (title, letters) in [("Room 202", "eh"), ("Room 204", "ekk"), ("Rose Landing 1", "e")] {
+    note(tab, title, letters)
+  }
+
+  place(tab, "Edith", "Room 204")
+  expect reads(tab, "Room 204") == "Room 204: Edith"
+  expect reads(tab, "Room 202") == "Room 202: blank, maybe Hana"
+  expect reads(tab, "Rose Landing 1") == "Rose Landing 1: blank, maybe Edith"
+  tab.click("Notes")
+  for (title, key) in [("Room 203", "e"), ("Room 204", "k")] {
+    tab.press_in(spot(title), key)
+    expect playing.status(tab) == "That note would be hidden, since Room 204 is marked “Edith”."
+  }
+
+  tab.reload()
+  expect not playing.is_noting(tab)
+  tab.press_in(spot("Room 204"), "delete")
+  expect reads(tab, "Room 202") == "Room 202: blank, maybe Edith, maybe Hana"
+  expect reads(tab, "Room 203") == "Room 203: blank"
+  expect reads(tab, "Room 204") == "Room 204: blank, maybe Edith, not Kofi"
+  expect reads(tab, "Rose Landing 1") == "Rose Landing 1: blank, maybe Edith"
+}
+
+test "two tabs share notes, which can be rubbed out and brought back, and begin a night" {
+  set_time_limit(120s)
+  (one, two) = (open_tab("/?hotel=seagull&night=3"), open_tab("/?hotel=seagull&night=3"))
+  note(one, "Room 201", "x")
+  note(two, "Room 202", "xx")
+  both = "blank, maybe vacant blank, not vacant"
+  for tab in [one, two] { expect marks(tab, "Room", [201, 202]) == both }
+  expect one.is_disabled("Undo")
+  playing.rub_out_everything(one)
+  for tab in [one, two] { expect marks(tab, "Room", [201, 202]) == "blank blank" }
+  one.click("Undo")
+  for tab in [one, two] { expect marks(tab, "Room", [201, 202]) == both }
+
+  one.click("Hotels")
+  one.click(css("a.venue-slippers"))
+  one.reload()
+  one.click("Hotels")
+  expect one.texts(css("a.venue-seagull .night")) == ["Night 3, begun"]
+  one.click(css("a.venue-seagull"))
+  expect marks(one, "Room", [201, 202]) == both
+}
+
+test "a tab that missed a save keeps the other's changes to notes, even on the same spot" {
+  set_time_limit(120s)
+  tab = open_tab(seagull)
+  note(tab, "Room 202", "abd")
+  behind_its_back(tab, other => note(other, "Room 202", "abbh"))
+  (key, left) = each(
+    ("d", "blank, maybe Hana, not Ada, not Dev"),
+    ("e", "blank, maybe Dev, maybe Edith, maybe Hana, not Ada"),
+  )
+
+  note(tab, "Room 202", key)
+  for _ in 0..2 {
+    expect marks(tab, "Room", [202]) == left
+    tab.reload()
+  }
+}
+
+test "no change to the marks touches a note, in this tab or in one that it hasn't heard from" {
+  set_time_limit(120s)
+  tab = open_tab(seagull)
+  for title in ["Room 201", "Room 203", "Room 101", "Rose Landing 1"] { note(tab, title, "e") }
+  playing.make_a_start(tab)
+  behind_its_back(tab, other => note(other, "Room 205", "x"))
+  before = stored_register(tab)?.notes
+  moves = Move.all.filter(it => it != :clear)
+  moves[each(0..moves.size)].make(tab)
+  expect stored_register(tab)?.notes == before
+  expect marks(tab, "Room", [205]) == "blank, maybe vacant"
+}
+
+test "a hotel reopens at the night whose notes were changed last, until they're gone" {
+  set_time_limit(120s)
+  tab = open_tab("/?hotel=seagull&night=2")
+  tab.click(spot("Room 201"))
+  for (letters, reopens) in [("x", 3), ("xx", 2)] {
+    tab.visit("/?hotel=seagull&night=3")
+    note(tab, "Room 201", letters)
+    tab.visit("/?hotel=seagull")
+    expect tab.address() == "/?hotel=seagull&night={reopens}"
+  }
+}
+
+test "an unreadable note costs its night's notes, and not its marks or ticks" {
+  damaged = save_of(sound_parts).replace("denied", "surely")
+  tab = open_with(damaged, "/")
+  var kept = json.decode<Register>(save_of(sound_parts))
+  kept.notes.retain((night, _) => night.venue == :gables)
+  expect stored_register(tab) == kept and tab.is_visible(notice)
+}
+
+test "saved notes that don't belong in the puzzle are dropped" {
+  topics: List<Text> = [
+    `[{"room":2},{"guest":"ada"}]`,
+    `[{"room":2},{"guest":"lulu"}]`,
+    `[{"room":99},"nobody"]`,
+    `[{"queue":[1,0]},{"guest":"hana"}]`,
+    `[{"queue":[1,2]},"nobody"]`,
+    `[{"queue":[1,9]},{"guest":"hana"}]`,
+  ]
+
+  written = topics.map(topic => "[{topic},\"maybe\"]").join(",")
+  tab = open_with(`{"notes":[[{"venue":"seagull","number":1},[` + written + "]]]}", seagull)
+  expect marks(tab, "Room", [203]) == "blank, maybe Ada"
+  expect marks(tab, "Street", [1, 3]) == "Edith blank" and not tab.is_visible(notice)
+}
+
+test "a save from just before notes opens with all that it holds" {
+  earlier = save_of(sound_parts.filter(part => not part.starts_with(`"notes"`)))
+  tab = open_with(earlier, "/")
+  expect marks(tab, "Room", [103]) == "vacant" and playing.ticked(tab) == "[1]"
+  expect tallies(tab) == ["2 solved"] and not tab.is_visible(notice)
+  expect stored_register(tab) == json.decode<Register>(earlier)
 }
