@@ -95,3 +95,7 @@ dialog::backdrop { background: #100f2e99; backdrop-filter: none; }
   .desk .alarm svg { display: none; }
   .desk input[type="range"] { flex: 1; width: 0; }
 }
+
+@media (max-width: 24rem) {
+  .desk .row > button.icon { width: 2.2rem; min-width: 0; }
+}

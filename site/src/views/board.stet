@@ -10,6 +10,7 @@ import ../state/porter
 import ./carrying
 import ./figure { Figure }
 import ./fittings { Door, Outline }
+import ./jottings { Jottings }
 import ./overlay { Overlay }
 import ./sending_up { StairsButton }
 
@@ -84,6 +85,7 @@ view SpotButton(spot: Spot) {
         if @guest is some(guest) { <KeyTag guest={guest}/> }
       }
     </button>
+    if not @noted.is_empty() { <Jottings spot={spot} noted={@noted}/> }
   </Overlay>
 }
 

@@ -1,4 +1,4 @@
-import test_tabs { css, open_tab }
+import test_tabs { css, open_blank_tab, open_tab }
 import ../playing { Move, house, place, seagull, spot, status, true_rooms }
 
 with test_tabs
@@ -67,8 +67,10 @@ test "Undo and Redo stay in reach while a guest is in hand or a hint shows" {
 
 test "the bar's buttons share a line, and Notes keeps its place, whatever the bar shows" {
   set_time_limit(120s)
-  tab = open_tab(seagull)
-  tab.resize(each(360, 600, 970, 1280), 800)
+  tab = open_blank_tab()
+  tab.add_touch_screen()
+  tab.resize(each(360, 390, 600, 970, 1280), 800)
+  tab.visit(seagull)
   place(tab, "Dev", "Room 201")
   first = tab.bounding_box("Notes")
   for target in [spot("Room 201"), "Notes", "Never mind", "Ask the porter", spot("Street 1")] {
