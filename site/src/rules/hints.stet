@@ -2,6 +2,7 @@
 import ./deduction { Inquiry }
 import ./guests { Guest }
 import ./hotel { Drill }
+import ./notes { Notes, Topic }
 import ./puzzle { Clues, Puzzle }
 import ./search
 import ./sheet { Sheet }
@@ -9,8 +10,9 @@ import ./spots { Spot }
 import ./statements { Statement }
 import ./wings { Plan, leaving, rooms_in }
 
-// The spots are either wrong, or blank and settled by these statements and what's already known.
-pub type Reason = mistake | follows_from(List<Statement>)
+// The spots have wrong marks, or wrong notes, or else they're blank and settled by these statements
+// and what's already known.
+pub type Reason = mistake | wrong_note | follows_from(List<Statement>)
 pub data Hint { reason: Reason, spots: List<Spot> }
 
 // Whether someone who knew only the list, these marks and these statements could believe that the
@@ -24,9 +26,51 @@ pub spec fn is_possible(drill: Drill, clues: Clues, work: Sheet, heard: [Stateme
     }
 }
 
+// What the porter says when he's asked.
+pub fn advise(night: Puzzle, work: Sheet, noted: Notes) -> Hint? {
+  spec answer = night.clues.hotel.drill(night.solution)
+  spec is_done = work.plan(night.clues) == night.solution
+  spec has_wrong_mark = any spot, mark in work.marks { mark != spot.truth(answer) }
+
+  // Unless the rooms are right or a mark is wrong, he points to just the spots with a wrong note.
+  claim every spot: Spot {
+    (result is some(hint) and hint.reason == :wrong_note and hint.spots.has(spot))
+      == (not is_done and not has_wrong_mark and any topic, note in noted.written {
+        topic.0 == spot
+          and note == :denied
+          and topic.1 == spot.truth(answer)
+          and not notes.is_hidden(work, spot, topic.1)
+      })
+  }
+
+  // Otherwise the notes make no difference.
+  claim if result is some(hint) and hint.reason == :wrong_note {
+    not hint.spots.is_empty()
+  } else {
+    result == next(night, work)
+  }
+
+  without_notes = try next(night, work)
+  if without_notes.reason == :mistake { return without_notes }
+  drill = night.clues.hotel.drill(night.solution)
+  wrong = noted.written.keys().filter(topic => is_wrong(noted, topic, work, drill))
+  if wrong.is_empty() { return without_notes }
+  Hint { reason: :wrong_note, spots: wrong.map(topic => topic.0) }
+}
+
+fn is_wrong(noted: Notes, topic: Topic, work: Sheet, drill: Drill) -> Bool {
+  noted.shown(work, topic.0, topic.1) == :denied and topic.1 == topic.0.truth(drill)
+}
+
+pub fn has_wrong_note(night: Puzzle, work: Sheet, noted: Notes, spot: Spot) -> Bool {
+  drill = night.clues.hotel.drill(night.solution)
+  is_wrong(noted, (spot, spot.truth(drill)), work, drill)
+}
+
+// The hint for a sheet with no notes.
 pub fn next(night: Puzzle, work: Sheet) -> Hint? {
   claim (result is none) == (work.plan(night.clues) == night.solution)
-  claim if result is some(hint) { not hint.spots.is_empty() }
+  claim if result is some(hint) { not hint.spots.is_empty() and hint.reason != :wrong_note }
 
   // If any marks are wrong, the hint is about just those.
   spec answer = night.clues.hotel.drill(night.solution)
@@ -112,7 +156,7 @@ pub fn Hint.apply(self, night: Puzzle, edit work: Sheet) {
   }
 
   // "Show me" answers each of its spots, and loses no mark that was right.
-  claim if @reason != :mistake {
+  claim if @reason is :follows_from(_) {
     every spot: Spot {
       if spot.truth(answer) returns mark
           and (@spots.has(spot) or (old work).marks.get(spot) == mark) {
@@ -121,6 +165,9 @@ pub fn Hint.apply(self, night: Puzzle, edit work: Sheet) {
     }
   }
 
+  claim if @reason == :wrong_note { identical(work, old work) }
+
+  if @reason == :wrong_note { return }
   drill = night.clues.hotel.drill(night.solution)
   for at, spot in @spots {
     invariant if @reason != :mistake {
@@ -146,11 +193,36 @@ pub fn Hint.apply(self, night: Puzzle, edit work: Sheet) {
   }
 }
 
+pub fn Hint.rub_out_notes(self, night: Puzzle, work: Sheet, edit noted: Notes) {
+  // The player never loses a "maybe", a true "not" or a hidden note, and gains no note.
+  spec answer = night.clues.hotel.drill(night.solution)
+  claim every topic, note in (old noted).written {
+    if note == :maybe
+        or not @spots.has(topic.0)
+        or notes.is_hidden(work, topic.0, topic.1)
+        or topic.1 != topic.0.truth(answer) {
+      noted.written.get(topic) == note
+    } else {
+      not noted.written.has(topic)
+    }
+  }
+
+  claim every topic, _ in noted.written { (old noted).written.has(topic) }
+
+  drill = night.clues.hotel.drill(night.solution)
+  before = copy noted
+  noted.written.retain(
+    (topic, _) => not (@spots.has(topic.0) and is_wrong(before, topic, work, drill))
+  )
+}
+
 pub fn Hint.words(self) -> Text {
   is_one = @spots.size == 1
   places = if is_one { "the glowing spot" } else { "the {@spots.size} glowing spots" }
   match @reason {
     :mistake => "The porter coughs: {places} can't be right."
+    :wrong_note =>
+      "The porter coughs: a note on {if is_one { "" } else { "each of " }}{places} can't be right."
     :follows_from([]) => "The list, the signs and any marks of yours are enough to settle {places}."
     :follows_from([one]) => "Try {one.speaker.title}'s highlighted statement. It settles {places}."
     :follows_from(pair) =>

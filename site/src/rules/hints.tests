@@ -83,3 +83,30 @@ test "a hint names enough statements to settle each of its spots, and none to sp
 
   expect most == 2
 }
+
+test "with a note on everyone everywhere, the porter rubs out just the nots that deny the truth" {
+  set_time_limit(120s)
+  night = setter.set(Venue.all[each(0..Venue.all.size)], 1)
+  truth = night.clues.hotel.drill(night.solution)
+  var noted = Notes {}, maybes = Notes {}, true_nots = Notes {}, wrong = List<Spot>()
+  for spot in spots.all(night.clues) {
+    for about in night.clues.guests.map(guest => spots.Mark.guest(guest)) + [spots.Mark.nobody] {
+      if not spot.accepts(night.clues, about) { continue }
+      maybes.written[(spot, about)] = :maybe
+      noted.written[(spot, about)] = :denied
+      if about == spot.truth(truth) {
+        wrong.push(spot)
+      } else {
+        true_nots.written[(spot, about)] = :denied
+      }
+    }
+  }
+
+  hint = Hint { reason: :wrong_note, spots: wrong }
+  expect advise(night, Sheet(), noted) == hint
+  hint.rub_out_notes(night, Sheet(), edit noted)
+  expect noted == true_nots
+  for harmless in [maybes, true_nots] {
+    expect advise(night, Sheet(), harmless) == next(night, Sheet())
+  }
+}

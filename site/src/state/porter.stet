@@ -1,6 +1,7 @@
 // The porter, who gives hints.
-import ../rules/hints { Hint }
+import ../rules/hints { Hint, Reason }
 import ../rules/sheet { Sheet }
+import ../rules/spots { Spot }
 import ./game
 import ./hand
 
@@ -9,11 +10,16 @@ var sheet_when_asked = Sheet()
 
 // A spot drops out of the hint once the player has done something about it.
 pub live hint: Hint? = @given.map(it => {
-  Hint {
-    ..it,
-    spots: it.spots.filter(spot => game.sheet.marks.get(spot) == @sheet_when_asked.marks.get(spot)),
-  }
+  Hint { ..it, spots: it.spots.filter(spot => still_glows(it.reason, spot)) }
 })
+
+fn still_glows(reason: Reason, spot: Spot) -> Bool {
+  if reason == :wrong_note {
+    return hints.has_wrong_note(game.puzzle, game.sheet, game.notes, spot)
+  }
+
+  game.sheet.marks.get(spot) == @sheet_when_asked.marks.get(spot)
+}
 
 // A deduction may rest on any of the marks that were there when the porter was asked.
 live has_lost_a_mark =
@@ -21,7 +27,7 @@ live has_lost_a_mark =
 
 pub fn ask() {
   hand.let_go()
-  @given = hints.next(game.puzzle, game.sheet)
+  @given = hints.advise(game.puzzle, game.sheet, game.notes)
   @sheet_when_asked = game.sheet
   if @given is none {
     hand.refuse("The porter has nothing to add. Sound the alarm!")
@@ -33,16 +39,23 @@ pub fn dismiss() { @given = none }
 pub fn accept() {
   advice = @hint else return
   night = game.puzzle
-  game.change(work => advice.apply(night, edit work))
+  if advice.reason == :wrong_note {
+    marked = game.sheet
+    game.change_notes(noted => advice.rub_out_notes(night, marked, edit noted))
+  } else {
+    game.change(work => advice.apply(night, edit work))
+  }
+
   dismiss()
 }
 
-// Scratch queues are optional, so a hint about them mustn't stand between a full plan and the
-// alarm.
+// Scratch queues and notes are optional, so a hint about them mustn't stand between a full plan and
+// the alarm.
 task leave_when_done {
   run while @hint is some(advice)
     and (advice.spots.is_empty()
-      or (advice.reason != :mistake and (@has_lost_a_mark or game.homeless == 0)))
+      or (advice.reason is :follows_from(_) and @has_lost_a_mark)
+      or (advice.reason != :mistake and game.homeless == 0))
 
   dismiss()
 }

@@ -1,5 +1,5 @@
 import test_tabs { BrowserTab, css, open_tab }
-import ../playing { house, marks, place, seagull, spot, status, true_rooms }
+import ../playing { house, marks, note, place, reads, seagull, spot, status, true_rooms }
 
 with test_tabs
 
@@ -123,4 +123,98 @@ test "on a phone, one of a hint's spots is in sight for as long as any is left" 
     expect shows_a_glow(tab)
     tab.click("Show me")
   }
+}
+
+fn glowing(tab: BrowserTab) -> List<Text> {
+  titles = ["Room 101", "Room 204", "Room 205", "Rose Landing 1"]
+  found = titles.filter(title => tab.count(css(".hinted[data-spot='{title}']")) == 1)
+  expect tab.count(css(".spot.hinted")) == found.size
+  found.map(title => "{title}")
+}
+
+test "the porter takes wrong marks first, then wrong notes, and then gives his usual hint" {
+  set_time_limit(120s)
+  tab = open_tab(seagull)
+  for (number, letters) in [(102, "ee"), (204, "eekk"), (205, "xx"), (201, "b")] {
+    note(tab, "Room {number}", letters)
+  }
+
+  place(tab, "Ada", "Room 101")
+  tab.click("Ask the porter")
+  expect glowing(tab) == ["Room 101"]
+  tab.click("Rub out")
+  tab.click("Ask the porter")
+  expect glowing(tab) == ["Room 204", "Room 205"]
+  expect status(tab) == "The porter coughs: a note on each of the 2 glowing spots can't be right."
+  tab.click("Rub out")
+  expect marks(tab, "Room", [102, 204]) == "blank, not Edith blank, not Kofi"
+  expect marks(tab, "Room", [205, 201]) == "blank blank, maybe Basil"
+
+  tab.click("Ask the porter")
+  expect glowing(tab) == ["Rose Landing 1"]
+  tab.click("Notes")
+  place(tab, "Dev", "Rose Landing 1")
+  expect glowing(tab) == ["Rose Landing 1"] and status(tab).starts_with("Noting Dev. The list,")
+  tab.click("Show me")
+  expect reads(tab, "Rose Landing 1") == "Rose Landing 1: Edith"
+  tab.click("Undo")
+  expect reads(tab, "Rose Landing 1") == "Rose Landing 1: blank, maybe Dev"
+}
+
+test "wrong notes spoil neither a right plan nor its replay" {
+  set_time_limit(120s)
+  tab = open_tab(seagull)
+  note(tab, "Room 204", "ee")
+  note(tab, "Room 205", "xx")
+
+  // A hint about the notes doesn't stand in the way either.
+  if each(false, true) { tab.click("Ask the porter") }
+  house(tab, true_rooms)
+  tab.click("Ask the porter")
+  expect status(tab) == "The porter has nothing to add. Sound the alarm!"
+  expect tab.count(css(".jotting")) == 1
+  tab.click("Sound the alarm")
+  expect tab.count(css(".jotting")) == 0
+  tab.click("Skip to the end")
+  expect status(tab).starts_with("All present and correct!") and tab.is_visible(css(".stamp"))
+  tab.click("Back to the plan")
+  expect reads(tab, "Room 205") == "Room 205: blank, not vacant"
+}
+
+test "a spot stops glowing once its wrong note is gone or hidden, and a hidden one is kept" {
+  set_time_limit(120s)
+  tab = open_tab(seagull)
+  note(tab, "Room 204", "ee")
+  note(tab, "Room 205", "xx")
+  tab.click(spot("Room 203"))
+  tab.click("Ask the porter")
+
+  // Neither another note nor the loss of a mark makes any difference.
+  note(tab, "Room 204", "k")
+  tab.click(spot("Room 203"))
+  expect glowing(tab) == ["Room 204", "Room 205"]
+  (title, letters, left) = each(
+    ("Room 204", "nen", "blank, maybe Kofi"),
+    ("Room 204", "h", "blank, maybe Kofi, not Edith"),
+    ("Room 201", "e", "blank, maybe Kofi, not Edith"),
+  )
+
+  playing.type_on(tab, title, letters)
+  expect glowing(tab) == ["Room 205"]
+  expect status(tab) == "The porter coughs: a note on the glowing spot can't be right."
+  tab.click("Rub out")
+  tab.press_in(spot(title), "delete")
+  expect marks(tab, "Room", [204, 205]) == "{left} blank"
+}
+
+test "the porter ignores a hidden note, and leaves when the last wrong one goes" {
+  set_time_limit(120s)
+  tab = open_tab(seagull)
+  note(tab, "Room 204", "ee")
+  note(tab, "Room 205", "xx")
+  place(tab, "Edith", "Room 204")
+  tab.click("Ask the porter")
+  expect glowing(tab) == ["Room 205"]
+  note(tab, "Room 205", "x")
+  expect glowing(tab).is_empty() and tab.is_visible("Ask the porter")
 }

@@ -91,7 +91,7 @@ view Advice(hint: Hint) {
   </p>
   <div class="row">
     <button on.click={porter.accept()}>
-      if hint.reason == :mistake { "Rub out" } else { "Show me" }
+      if hint.reason is :follows_from(_) { "Show me" } else { "Rub out" }
     </button>
     if hand.held is none {
       <button on.click={porter.dismiss()}>"Thank you"</button>
