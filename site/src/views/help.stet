@@ -46,6 +46,18 @@ pub view Help(on.close) {
         "Choose a stairway to deal the queue below it back up."
       </li>
       <li>
+        <b>"Make notes"</b>
+        " with the Notes button, or N. Choosing a spot then goes from “maybe” to “not” to no note, "
+        "for the guest in hand or else for nobody. Typing and dragging do the same, and Delete clears "
+        "a spot's notes."
+      </li>
+      <li>
+        <b>"A note"</b>
+        " is round for “maybe” and struck through for “not”, and a dash is nobody. Choose a count "
+        "such as +3 to read them all. A mark hides its spot's notes, and those on its guest in the "
+        "other rooms or the rest of that queue, until it goes. The porter checks each “not”."
+      </li>
+      <li>
         <b>"Sound the alarm"</b>
         " once everyone has a room, and watch your plan come downstairs. Only the rooms are judged."
       </li>
