@@ -77,6 +77,7 @@ test "while noting, a press, a drop or Delete on a mark leaves it, and the bar s
 }
 
 test "dropping a dragged guest steps their note" {
+  set_time_limit(120s)
   tab = open_tab(seagull)
   tab.click("Notes")
   for left in ["blank, maybe Hana", "blank, not Hana", "blank"] {

@@ -32,7 +32,7 @@ pub fn press_anywhere(event: KeyEvent) {
     :undo => game.undo_change()
     :redo => game.redo_change()
     :let_go => porter.dismiss()
-    :notes => hand.set_noting(not hand.is_noting)
+    :notes => if not event.repeat { hand.set_noting(not hand.is_noting) }
   }
 }
 

@@ -40,3 +40,11 @@ test "the keys redo what was undone" {
   for key in ["d", "ctrl+z", "ctrl+shift+z"] { tab.press_in(spot("Room 201"), key) }
   expect marks(tab, "Room", [201]) == "Dev"
 }
+
+test "holding N down switches noting once" {
+  tab = open_tab(seagull)
+  tab.key_down("n")
+  tab.key_repeat("n")
+  tab.key_up("n")
+  expect playing.is_noting(tab)
+}
