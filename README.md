@@ -117,9 +117,15 @@ that the code never panics, or that the setter ever finishes.
   one room and no stranger has any. It crosses exactly the lines and statements that the plan
   contradicts. "Not quite" always has a crossed clue, and "solved" has none (`verdict.stet`).
 - **A hint** is given unless the rooms are already right. If any marks are wrong, it points to just
-  those. Otherwise it names at most two of the night's statements, and every plan that fits them, the
-  list and the marks has the true answer at its spots. "Show me" answers each of those spots, writes no
-  wrong mark and loses no right one. "Rub out" clears just the hint's spots (`hints.stet`).
+  those. Next it points to just the spots that show a "not" which denies the truth, and rubbing those
+  out loses no other note. Otherwise it's the same as with no notes: it names at most two of the
+  night's statements, and every plan that fits them, the list and the marks has the true answer at its
+  spots. "Show me" answers each of those spots, writes no wrong mark and loses no right one. "Rub out",
+  for wrong marks, clears just the hint's spots (`hints.stet`).
+- **A spot's notes** are shown just when no mark hides them. Stepping one goes from none to "maybe", to
+  "not" and back, changes no other, and leaves a hidden one alone. Clearing a spot takes just the notes
+  that it shows. Repeating one tab's change on another's notes makes that change, and keeps all the
+  others (`notes.stet`). The order in which they're listed, and what a smudge refuses, are only tested.
 - **The player's marks** never have a guest in two rooms, or twice in one queue. Writing, rubbing out
   and swapping within a row change no other spot, except that a guest leaves their old one in that
   row. The plan that's read from them has just the guests who are penciled in rooms. Repeating one
@@ -146,7 +152,7 @@ right values, and shows their answers.
 - **Rule 6,** along with the rooms' numbers, floors and corridors. `reader.tests` works out every
   true sentence from hand-written floor plans, and is compared with the code on 200 plans in each hotel.
 - **Rule 7,** after the hint has been given: that it goes when a mark does. Also that it names no
-  statement to spare.
+  statement to spare, and when a spot with a wrong note stops glowing.
 - **Rule 8,** for ten nights in each hotel, which `published.txt` records, and by digest for about 3,800
   in all, of which 14 are in the largest. A change to rarer nights could still pass. If those tests
   fail, mend the setter and not the record. The browser is checked on one night in each hotel.
@@ -154,6 +160,9 @@ right values, and shows their answers.
   each dealt corridor is compared with a search of all its rooms.
 - **Rule 10,** with hand-written bad entries and drawn ones, in each part of a save.
 - **Rule 11,** on a hand-written save in each earlier layout.
+- **Rules 12 to 14,** in the page. The functions that mark, deal and judge are never given the notes,
+  and those that change notes can only read the marks. That the page keeps the two apart as it undoes,
+  saves and follows other tabs is tested with each kind of move, and with a tab that missed a save.
 - That a puzzle is found for a night, and can be solved using at most two statements at a time, so
   that the porter finds a hint. Small puzzles are also checked by trying every guest in every room.
 - That the alarm is offered just when there's a verdict to give, and that only a smudge in the street
@@ -164,7 +173,7 @@ right values, and shows their answers.
 
 | In site/src | What it has |
 |-|-|
-| rules/ | The drill, the clues, the solver and the setter, with nearly all the proved claims |
+| rules/ | The drill, the clues, the solver, the setter, marks and notes, with nearly all the proved claims |
 | scene/ | Where things go in the picture, and where each guest is at each moment of a replay |
 | state/ | The page's vars, and what changes them |
 | views/ | The HTML and SVG, each file with its own styles |
@@ -178,3 +187,5 @@ extra/sortable. It leaves these parts:
   a phone, a wide hotel scrolls sideways. It scrolls to a hint by itself, but not during a drag or a
   replay.
 - **Toasts for a hint or a verdict,** which should stay for as long as it's being thought about.
+- **Tooltips for the notes that don't fit,** which need a pointer to rest on the spot or the keyboard's
+  focus, where a finger's press would change a note. A dialog lists them.
