@@ -31,8 +31,8 @@ It's written in Stet, whose pages are experimental. It has only been tried in Ch
 
 There are six hotels, of 6 to 14 rooms. Each sets a puzzle from the night's number, which is in the
 address, so a link shares it. The largest takes about a second to set. Your marks, notes, ticks and
-solved nights are kept in the browser, and shared by its tabs. The undo history lasts until you leave the
-puzzle, or another tab changes it.
+solved nights are kept in the browser, and shared by its tabs. The undo history lasts until you leave
+the puzzle, or another tab changes it.
 
 A night is *begun* if it's unsolved, and has a mark, a note or a tick. A hotel's card opens the begun
 night where one of those was changed last, or else its first unsolved night. Where an older save can't
@@ -40,10 +40,11 @@ tell which was last, it takes the lowest number. The open hotel's card keeps the
 unsolved. Each card names its night, and says if it's begun. The "On to" link chooses in the same way,
 and so does an address that has a known hotel but no valid night.
 
-If an entry in a save can't be read, just that entry is lost, which is one night's marks, notes,
-ticks or stamp. Text that isn't a JSON object starts the player afresh. Either way the page says so once, keeps
-the old text as `roll-call.unread` if there's room, and saves what it could read. A tab that's already
-open leaves the save as it is until it has something to add, since a later version may have written it.
+If an entry in a save can't be read, just that entry is lost, which is one night's marks, notes, ticks
+or stamp. Text that isn't a JSON object starts the player afresh. Either way the page says so once,
+keeps the old text as `roll-call.unread` if there's room, and saves what it could read. A tab that's
+already open leaves the save as it is until it has something to add, since a later version may have
+written it.
 
 One limit: a tab whose storage was full recovers by itself, unless another tab saves first. Then it
 may go on failing to save. It warns of that, and a reload loses its unsaved marks and notes.
