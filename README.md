@@ -29,10 +29,15 @@ It's written in Stet, whose pages are experimental. It has only been tried in Ch
   alone.
 - On a phone, a wide hotel scrolls sideways, with a cue at each side where more of it is hidden.
 
-There are six hotels, of 6 to 14 rooms. Each sets a puzzle from the night's number, which is in the
-address, so a link shares it. The largest takes about a second to set. Your marks, notes, ticks and
-solved nights are kept in the browser, and shared by its tabs. The undo history lasts until you leave
-the puzzle, or another tab changes it.
+There are seven hotels, of 6 to 14 rooms. The round goes The Two Slippers, The Nightcap, The Seagull,
+Hotel Marmalade, Twin Gables, The Corkscrew and Grand Insomnia. The cards under **Hotels** and the "On
+to" links follow that order, and a first visit opens The Two Slippers. The Nightcap has the first
+landing and nothing else that's new: 7 rooms, with one vacancy and one smudge.
+
+Each hotel sets a puzzle from the night's number, 1 to 999,999, which is in the address, so a link
+shares it. Its signs are posted afresh each night, and at least one statement is about each landing. The
+largest takes about a second to set. Your marks, notes, ticks and solved nights are kept in the browser,
+and shared by its tabs. The undo history lasts until you leave the puzzle, or another tab changes it.
 
 A night is *begun* if it's unsolved, and has a mark, a note or a tick. A hotel's card opens the begun
 night where one of those was changed last, or else its first unsolved night. Where an older save can't
@@ -92,7 +97,8 @@ Each change to a note is one step in the same Undo history as the marks.
 7. What a hint names is enough to settle its spots. It's withdrawn if a mark that was there when it
    was given is changed or rubbed out, unless it's pointing out mistakes. Changing a note doesn't
    withdraw it.
-8. A night's puzzle never changes, since links and saved marks refer to it.
+8. A night's puzzle never changes, since links and saved marks refer to it. That holds even if its
+   hotel's place in the round does.
 9. On a sheet with no wrong marks, dealing a queue by its true split never moves or rubs out a mark.
 10. An unreadable entry for one night never costs another night's marks, notes, ticks or stamp, and
     an unreadable entry of notes costs only that night's notes.
