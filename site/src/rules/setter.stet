@@ -11,7 +11,7 @@ import ./wings { Plan }
 
 // A night always has the same puzzle, so that it can be shared or come back to.
 pub fn set(venue: Venue, night: Int) -> Puzzle {
-  var rng = random.stream(night, Int(venue))
+  var rng = random.stream(night, venue.stream)
   loop {
     if attempt(venue, edit rng) is some(found) { return found }
   }

@@ -3,14 +3,18 @@ import json { Json }
 import random
 import ./wings { Wing }
 
-pub table Venue | title: Str         | vacancies: Int | smudges: Int {
-  slippers      | "The Two Slippers" | 1              | 1
-  seagull       | "The Seagull"      | 2              | 2
-  marmalade     | "Hotel Marmalade"  | 2              | 3
-  gables        | "Twin Gables"      | 3              | 3
-  corkscrew     | "The Corkscrew"    | 3              | 3
-  insomnia      | "Grand Insomnia"   | 4              | 4
+// A hotel's puzzles are drawn from its own stream of random numbers. Changing that would change all
+// its nights, so a new hotel takes the next unused stream, wherever it comes in the round.
+pub table Venue | title: Str         | vacancies: Int | smudges: Int | stream: Int {
+  slippers      | "The Two Slippers" | 1              | 1            | 0
+  seagull       | "The Seagull"      | 2              | 2            | 1
+  marmalade     | "Hotel Marmalade"  | 2              | 3            | 2
+  gables        | "Twin Gables"      | 3              | 3            | 3
+  corkscrew     | "The Corkscrew"    | 3              | 3            | 4
+  insomnia      | "Grand Insomnia"   | 4              | 4            | 5
 }
+
+expect Set.of(Venue.all.map(venue => venue.stream)).size == Venue.all.size
 
 // The building is the same each night, but its signs are posted afresh.
 pub fn Venue.wing(self, edit rng: random.Rng) -> Wing { with_signs(@building(), edit rng) }
