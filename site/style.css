@@ -16,6 +16,7 @@
 body { background: var(--night); }
 
 .venue-slippers { --facade: #8a4a4f; --neon: #ff5fa2; }
+.venue-nightcap { --facade: #686d33; --neon: #dcf94a; }
 .venue-seagull { --facade: #3f6f94; --neon: #4fd6ff; }
 .venue-marmalade { --facade: #a35f2c; --neon: #ff9a2e; }
 .venue-gables { --facade: #3f7263; --neon: #4ff0a5; }

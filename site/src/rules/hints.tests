@@ -18,6 +18,13 @@ test "hints alone lead to the solution, from a blank sheet or a wrong guess" {
   expect work.plan(night.clues) == night.solution
 }
 
+test "hints alone lead to the solution of any night at The Nightcap" (number: venues.NightNumber) {
+  night = setter.set(:nightcap, number)
+  var work = Sheet()
+  while next(night, work) is some(hint) { hint.apply(night, edit work) }
+  expect work.plan(night.clues) == night.solution
+}
+
 test "the first statement that a hint points to is about the lowest landing" {
   night = setter.set(:insomnia, 1)
   var work = Sheet()

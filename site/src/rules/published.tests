@@ -56,6 +56,7 @@ data Sample { first_nights: Int, rare_nights: List<Int>, digest: Text }
 
 table wider_sample(venue: Venue) -> Sample {
   :slippers  => Sample { first_nights: 2000, rare_nights: [19, 5], digest: "23647001c476" }
+  :nightcap  => Sample { first_nights: 2000, rare_nights: [1, 2], digest: "ba04ba490139" }
   :seagull   => Sample { first_nights: 1000, rare_nights: [21, 13253], digest: "3ac225b8d227" }
   :marmalade => Sample { first_nights: 500, rare_nights: [275, 1203], digest: "ec45c44b58c6" }
   :gables    => Sample { first_nights: 200, rare_nights: [344, 2115], digest: "eb4349ca7ac7" }

@@ -8,6 +8,16 @@ slippers 7 | 103D 102K 101L 104C 105- 106B | right from 103 | CDB?L | B even_num
 slippers 8 | 103A 102F 101- 104L 105H 106G | right from 103 | LA?FG | A next_door_to F, F beside_vacancy
 slippers 365 | 103E 102G 101F 104B 105- 106K | right from 103 | BE?GF | B even_number, K farthest_room
 slippers 999999 | 103- 102B 101E 104A 105I 106J | left from 103 | B?EIJ | B beside_vacancy, E next_door_to B
+nightcap 1 | 103H 102F 101- 202J 201E 203I 204K | right from 202, right from 103 | IHJF?E | E last_on 0, F even_number
+nightcap 2 | 103H 102- 101F 202E 201G 203B 204K | right from 202, right from 103 | BHEF?G | F beside_vacancy, G right_behind K 0, H beside_vacancy
+nightcap 3 | 103F 102J 101C 202B 201I 203K 204- | right from 202, left from 103 | FKJBC? | I queue_of 3 0, K beside_vacancy, K odd_number
+nightcap 4 | 103C 102L 101I 202G 201D 203- 204A | left from 202, left from 103 | CGLA?D | A farthest_room, D right_behind A 0
+nightcap 5 | 103K 102H 101E 202D 201A 203F 204- | right from 202, right from 103 | FKDHA? | A last_on 0, D same_corridor_as A, F odd_number
+nightcap 6 | 103D 102K 101H 202A 201J 203- 204L | left from 202, right from 103 | ADLK?H | A queue_of 3 0, L even_number
+nightcap 7 | 103G 102- 101F 202E 201A 203J 204C | right from 202, left from 103 | ?JFECA | F beside_vacancy, G beside_vacancy, J queue_of 4 0
+nightcap 8 | 103- 102F 101A 202L 201K 203I 204D | right from 202, left from 103 | FIA?DK | F even_number, K right_behind D 0
+nightcap 365 | 103G 102H 101L 202D 201B 203- 204E | left from 202, right from 103 | DGE?BL | B last_on 0, E farthest_room
+nightcap 999999 | 103B 102F 101J 202G 201D 203- 204C | right from 202, left from 103 | BCFGJ? | C queue_of 3 0, C farthest_room
 seagull 1 | 202H 201D 203- 204E 205- 101K 102A 103B | right from 202, left from 202 | EK?AD? | D last_on 0, D same_corridor_as H, E even_number
 seagull 2 | 202- 201I 203- 204J 205E 101B 102C 103A | left from 202, right from 202 | BI??AE | E next_door_to J, I farthest_room, J right_behind I 0, J beside_vacancy
 seagull 3 | 202C 201I 203F 204- 205- 101A 102H 103D | right from 202, right from 202 | AF?C?I | C right_behind F 0, C vacancies_in_corridor 0, D on_floor 1, F beside_vacancy, F nearest_room, H next_door_to A

@@ -6,6 +6,7 @@ import ./venues { Venue }
 // corridor's doors run from left to right, as they're drawn.
 pub table floor_plan(venue: Venue) -> List<Text> {
   :slippers  => ["Street: 101 102 103 / 104 105 106"]
+  :nightcap  => ["Rose Landing: 201 202 / 203 204", "Street: 101 102 103 / Rose Landing"]
   :seagull   => ["Rose Landing: 201 202 / 203 204 205", "Street: Rose Landing / 101 102 103"]
   :marmalade => ["Rose Landing: 201 202 203 / 204 205 206", "Street: 101 102 103 104 / Rose Landing"]
   :gables    => [

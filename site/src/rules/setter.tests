@@ -18,7 +18,7 @@ fn count_answers(clues: Clues, edit plan: Plan, waiting: [Guest]) -> Int {
 }
 
 test "trying every plan of a small hotel finds one answer" {
-  clues = set(each(Venue.slippers, Venue.seagull), each(1..=6)).clues
+  clues = set(each(Venue.slippers, Venue.nightcap, Venue.seagull), each(1..=6)).clues
   var plan: Plan = List.filled(clues.hotel.rooms.size, none)
   expect count_answers(clues, edit plan, clues.guests) == 1
 }
@@ -36,6 +36,22 @@ test "each hotel's puzzles have its vacancies and smudges, and can be solved ste
   inquiry = Inquiry(made.clues)
   usable = List.filled_by(made.clues.statements.size, at => at)
   expect inquiry.pursue(inquiry.doubt(Map()), usable).spots.is_empty()
+}
+
+test "any night at The Nightcap has one answer, and a statement about the landing" (
+  number: venues.NightNumber,
+) {
+  clues = set(:nightcap, number).clues
+  expect clues.guests.size == 6 and clues.vacancy_count() == 1 and clues.unlisted().size == 1
+  expect clues.statements.any(it => it.words(clues.hotel).contains("Rose Landing"))
+
+  var plan: Plan = List.filled(7, none)
+  expect count_answers(clues, edit plan, clues.guests) == 1
+}
+
+test "The Nightcap's two signs are each posted both ways, whichever way the other is" {
+  signs = List.filled_by(8, at => set(:nightcap, at + 1).clues.hotel.landings.map(it => it.first))
+  expect Set.of(signs).size == 4
 }
 
 test "a night's puzzle is always the same" (night: Int) {

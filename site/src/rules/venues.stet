@@ -7,6 +7,7 @@ import ./wings { Wing }
 // its nights, so a new hotel takes the next unused stream, wherever it comes in the round.
 pub table Venue | title: Str         | vacancies: Int | smudges: Int | stream: Int {
   slippers      | "The Two Slippers" | 1              | 1            | 0
+  nightcap      | "The Nightcap"     | 1              | 1            | 6
   seagull       | "The Seagull"      | 2              | 2            | 1
   marmalade     | "Hotel Marmalade"  | 2              | 3            | 2
   gables        | "Twin Gables"      | 3              | 3            | 3
@@ -23,6 +24,7 @@ pub fn Venue.building(self) -> Wing {
   (two, three, four) = (Wing.corridor(2), Wing.corridor(3), Wing.corridor(4))
   match self {
     :slippers => meet(three, three)
+    :nightcap => meet(three, meet(two, two))
     :seagull => meet(meet(two, three), three)
     :marmalade => meet(four, meet(three, three))
     :gables => meet(meet(two, three), meet(three, two))

@@ -120,7 +120,7 @@ test "an older save reopens at its lowest begun night, by the card or the link a
   tab = playing.open_with(older_save, seagull)
   tab.click("Hotels")
   expect tab.texts(css(".night"))
-    == ["Night 1", "Night 1", "Night 4, begun", "Night 1", "Night 1", "Night 1"]
+    == ["Night 1", "Night 1", "Night 1", "Night 4, begun", "Night 1", "Night 1", "Night 1"]
   expect tab.count(css(".toast")) == 0
   tab.click("Close")
   house(tab, true_rooms)
