@@ -134,3 +134,51 @@ test "an older save reopens at its lowest begun night, by the card or the link a
   tab.visit("/?hotel=marmalade&night=none")
   expect tab.address() == "/?hotel=marmalade&night=9"
 }
+
+// Opens "Hotels" for a new player, or for one whose cards all have as much to say as they can.
+fn open_directory(is_crowded: Bool, width: Int) -> BrowserTab {
+  names = Venue.all.map(venue => `{"venue":"` + venue.name + `","number":`)
+  solved = names.map(name => name + "1}").join(",")
+  ticks = names.map(name => "[" + name + "999999},[0]]").join(",")
+  save = `{"solved":[` + solved + `],"ticks":[` + ticks + "]}"
+  tab = if is_crowded { playing.open_with(save, "/") } else { open_tab("/") }
+  tab.resize(width, 800)
+  tab.click("Hotels")
+  expect tab.count(css(".tally")) == if is_crowded { 7 } else { 0 }
+  expect tab.count(css(".begun")) == if is_crowded { 7 } else { 0 }
+  tab
+}
+
+const choices = ".listing, dialog footer > *"
+
+test "the cards are in the round's order" {
+  tab = open_directory(false, 1280)
+  expect tab.texts(css(".listing b")) == [
+    "The Two Slippers", "The Nightcap", "The Seagull", "Hotel Marmalade", "Twin Gables",
+    "The Corkscrew", "Grand Insomnia",
+  ]
+  expect tab.texts(css(".listing:nth-child(2) > :not(svg)"))
+    == ["The Nightcap", "7 rooms, 1 vacant", "Night 1"]
+}
+
+test "at 1280 by 800, all seven cards and both buttons show without scrolling" {
+  set_time_limit(120s)
+  tab = open_directory(each(false, true), 1280)
+  (frame, boxes) = (tab.bounding_box(css("dialog")), tab.bounding_boxes(css(choices)))
+  expect boxes.size == 9 and frame.y >= 0.0 and frame.y + frame.height <= 800.0
+  expect boxes.all(box => frame.y <= box.y and box.y + box.height <= frame.y + frame.height)
+  expect boxes.all(box => box.x >= 0.0 and box.x + box.width <= 1280.0)
+  expect not tab.overflows_horizontally(css("dialog"))
+}
+
+test "on a phone, each card and button can be reached without scrolling sideways" {
+  set_time_limit(120s)
+  tab = open_directory(each(false, true), 390)
+  boxes = tab.bounding_boxes(css(choices))
+  expect boxes.size == 9 and boxes.all(box => box.x >= 0.0 and box.x + box.width <= 390.0)
+  expect not tab.overflows_horizontally(css("dialog"))
+
+  tab.scroll_by(css("dialog"), 0.0, 2000.0)
+  last = tab.bounding_box("Close")
+  expect last.y >= 0.0 and last.y + last.height <= 800.0
+}
