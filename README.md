@@ -54,6 +54,9 @@ written it.
 One limit: a tab whose storage was full recovers by itself, unless another tab saves first. Then it
 may go on failing to save. It warns of that, and a reload loses its unsaved marks and notes.
 
+A version from before The Nightcap can't read that hotel's entries. So going back to one, or saving from
+a tab that still runs one, drops them from the save as above, and keeps the other hotels'.
+
 ## Notes
 
 A note is "maybe" or "not", on one spot, about one guest or about nobody. It isn't a mark, and houses
@@ -160,9 +163,10 @@ right values, and shows their answers.
   true sentence from hand-written floor plans, and is compared with the code on 200 plans in each hotel.
 - **Rule 7,** after the hint has been given: that it goes when a mark does. Also that it names no
   statement to spare, and when a spot with a wrong note stops glowing.
-- **Rule 8,** for ten nights in each hotel, which `published.txt` records, and by digest for about 3,800
+- **Rule 8,** for ten nights in each hotel, which `published.txt` records, and by digest for about 5,800
   in all, of which 14 are in the largest. A change to rarer nights could still pass. If those tests
-  fail, mend the setter and not the record. The browser is checked on one night in each hotel.
+  fail, mend the setter and not the record. The browser is checked on one night in each hotel. A
+  hotel's nights come from its `stream` in `venues.stet`, so that must never change or be reused.
 - **Rule 9,** on drawn sheets in every hotel. On sheets with wrong marks too, and under every split,
   each dealt corridor is compared with a search of all its rooms.
 - **Rule 10,** with hand-written bad entries and drawn ones, in each part of a save.
@@ -172,6 +176,9 @@ right values, and shows their answers.
   saves and follows other tabs is tested with each kind of move, and with a tab that missed a save.
 - That a puzzle is found for a night, and can be solved using at most two statements at a time, so
   that the porter finds a hint. Small puzzles are also checked by trying every guest in every room.
+  The Nightcap gets both checks on nights drawn from its whole range.
+- That each landing has a statement about it, that The Nightcap's signs vary, and the round's order.
+  Also that the cards under **Hotels** all show at 1280 by 800, and need no sideways scrolling at 390.
 - That the alarm is offered just when there's a verdict to give, and that only a smudge in the street
   is written on. These are tested after each event of the page's tests (`game.stet`).
 - Penciling in a split queue, the replay's movements, saving, and all that the page draws and does.
