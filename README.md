@@ -115,47 +115,48 @@ any placement of the vacancies can give any order outside. That's why the guests
 
 ## What's proved
 
-These hold for hotels of any shape that have stairs. They're about calls that return: nothing proves
-that the code never panics, or that the setter ever finishes.
+These hold for hotels of any shape that have stairs. The files that are named have the claims.
 
-- **The drill** keeps rules 1 to 4 (`queues.stet`, `wings.stet`). So do the queues that the replay, the
-  statements and the verdict are given: each landing has its two sides merged by its sign, and the
-  street has every sleeper once (`hotel.stet`).
-- **A puzzle** has no second answer (`puzzle.stet`). Rule 5 is checked each time that one is set, and
-  the check is proved to miss no rival plan (`search.stet`).
-- **The verdict** is "solved" for the true plan and no other, and is given just when every guest has
-  one room and no stranger has any. It crosses exactly the lines and statements that the plan
-  contradicts. "Not quite" always has a crossed clue, and "solved" has none (`verdict.stet`).
-- **A hint** is given unless the rooms are already right. If any marks are wrong, it points to just
-  those. Next it points to just the spots that show a "not" which denies the truth, and rubbing those
-  out loses no other note. Otherwise it's the same as with no notes: it names at most two of the
-  night's statements, and every plan that fits them, the list and the marks has the true answer at its
-  spots. "Show me" answers each of those spots, writes no wrong mark and loses no right one. "Rub out",
-  for wrong marks, clears just the hint's spots (`hints.stet`).
-- **A spot's notes** are shown just when no mark hides them. Stepping one goes from none to "maybe", to
-  "not" and back, changes no other, and leaves a hidden one alone. Clearing a spot takes just the notes
-  that it shows. Repeating one tab's change on another's notes makes that change, and keeps all the
-  others (`notes.stet`). The order in which they're listed, and what a smudge refuses, are only tested.
-- **The player's marks** never have a guest in two rooms, or twice in one queue. Writing, rubbing out
-  and swapping within a row change no other spot, except that a guest leaves their old one in that
-  row. The plan that's read from them has just the guests who are penciled in rooms. Repeating one
-  tab's change on another's sheet makes that change, and keeps the other marks with the same exception
-  (`sheet.stet`).
-- **Splitting a queue** gives two that merge back into it (`wings.stet`), and the splits on offer are
-  just those that fit the places on each side (`unshuffle.stet`).
-- **Fitting a queue around a corridor's guests** finds a way whenever there is one, and that way keeps
-  the order and moves none of them (`unshuffle.stet`). Deciding which of them could be in the queue,
-  taking the nearest rooms and penciling them in are only tested.
-- **Choosing among a hotel's begun nights** gives one if there is any. It's the last in the saved order
-  of changes, or the lowest if none is in that (`register.stet`). Keeping that order, and telling
-  whether a night is begun, are only tested.
+- **The drill** keeps rules 1 to 4, on every landing and in the street. The replay, the statements and
+  the verdict all use that drill (`queues.stet`, `wings.stet`, `hotel.stet`).
+- **A puzzle** has exactly one answer. That's checked each time one is set, and the check is proved to
+  miss no other answer (`puzzle.stet`, `search.stet`).
+- **The verdict** is given just when each of the night's guests has one room, and nobody else has any.
+  It's "solved" for the true plan and no other. It crosses exactly the lines and statements that your
+  plan contradicts, so "Not quite" always has a cross, and "solved" has none (`verdict.stet`).
+- **The porter** has nothing to add only when the rooms are right (`hints.stet`). Otherwise:
+  - If any marks are wrong, he points to just those, and "Rub out" clears just those.
+  - If not, he points to just the spots that show a wrong "not", and "Rub out" takes no other note.
+  - If there are none, he names at most two statements, whatever your notes say. With the list and
+    your marks, they settle the spots that he points to. That he always finds such a step is only tested.
+  - "Show me" fills in those spots, writes no wrong mark and loses no right one.
+- **Your marks** never have a guest in two rooms, or twice in one queue. Writing, rubbing out or swapping
+  marks changes no other spot, except that a guest leaves their old room, or their old place in that
+  queue. Your plan has just the guests that you've penciled in rooms (`sheet.stet`).
+- **A note** shows just when no mark hides it. Stepping it goes from none to "maybe", to "not" and back,
+  and changes no other. A hidden note can't be stepped, and clearing its spot keeps it (`notes.stet`).
+- **Dealing** splits a queue into two that merge back into it, and offers just the splits that there's
+  room for. If the queue can fit in order around a corridor's guests without moving them, a way is found
+  (`wings.stet`, `unshuffle.stet`). The rest of dealing is only tested: reading the queue from your
+  marks, counting each side's places, deciding who could be in the queue, skipping vacant rooms, taking
+  the nearest ones and penciling them in.
+- **Combining two tabs' work** makes one tab's change and keeps the other's marks and notes, except that
+  a guest who's moved leaves their old spot (`sheet.stet`, `notes.stet`). That doesn't prove that the
+  work gets saved, and today some can be lost while another tab is opening a puzzle. See REVIEWS.md.
+- **The begun night that a hotel reopens** is the last in the save's order of changes, or the lowest if
+  none is in that order (`register.stet`). Keeping that order, and telling whether a night is begun, are
+  only tested.
 - **"Rub out everything"** happens only after a yes in a dialog (`app.stet`). That rests on Stet's
   experimental model of a page. What it clears, and what Undo brings back, are only tested.
 
-In all of these, a statement is true if `Statement.holds` says so, and what's at a spot is what
-`Spot.truth` says. Those two are only tested, against the reader below. Apart from the last two, no
-proof covers state/, scene/ or views/, so it's also only tested that the page passes the rules the
-right values, and shows their answers.
+The proofs share these gaps:
+
+- Nothing proves that the code never panics, or that setting a puzzle ever finishes.
+- They rely on the code that says whether a statement is true (`Statement.holds`), and who was at a spot
+  (`Spot.truth`). Both are only tested.
+- It's only tested that a smudge refuses a guest who's already on the clerk's list.
+- Apart from the last two in the list, they're about the rules and not the page. It's only tested that
+  the page gives the rules the right values, shows their answers and saves your work.
 
 ## What's only tested
 
@@ -181,7 +182,7 @@ right values, and shows their answers.
   Also that the cards under **Hotels** all show at 1280 by 800, and need no sideways scrolling at 390.
 - That the alarm is offered just when there's a verdict to give, and that only a smudge in the street
   is written on. These are tested after each event of the page's tests (`game.stet`).
-- Penciling in a split queue, the replay's movements, saving, and all that the page draws and does.
+- The order of a spot's notes, the replay's movements, saving, and all that the page draws and does.
 
 ## The code
 
