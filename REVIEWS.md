@@ -50,3 +50,63 @@ Undo was disabled, and a reload didn't bring them back. Kofi stayed.
   in an open tab, full storage in one tab, and a save of 2,000 nights, where a move took 0.1 seconds.
 - **The controls:** Back and shortcuts while a dialog is open, keys during a drag, double clicks, touch,
   odd addresses, and windows from 320 to 1280 pixels wide.
+
+## 2027-01-08, second review, at c7105e3
+
+One small bug, and three things for the owner to decide. All were seen in the built site, in headless
+Chromium. The code hasn't changed since the review above, so its bug and its questions still stand.
+
+### Bug: a guest can be carried into a night where they aren't staying
+
+**Input.** In a new browser, open `?hotel=slippers&night=1`. Put June in 101, Gus in 102, Hana in 104,
+Felix in 105 and Cleo in 106, which is the true plan. Go to The Seagull by its card under **Hotels**.
+Hold the mouse down on Kofi in the street, without moving it, and go Back, as with the mouse's side
+button. Still holding, move to 103 and let go. Choose **Sound the alarm**.
+
+**The right answer.** The drop does nothing, since Kofi isn't one of this night's five guests, and the
+alarm solves the night. That's what happens if the drag has already begun when you go Back. README.md
+says that the alarm is offered just when there's a verdict to give.
+
+**What it did.** Kofi went into 103, so six people slept in a hotel of "5 guests, 1 vacancy". The bar
+said "Everyone has a room", and the alarm was offered, but pressing it did nothing and gave no reason.
+
+- Dropped on 101, he replaced June, and after a reload that room was blank.
+- A finger that rests on him while the page goes Back carries him over too.
+- It takes an unusual slip, and it's easily mended: Undo or a reload removes him, and the porter points
+  to him.
+
+### For the owner to decide
+
+1. **Should a second tap on "Ask the porter" give the answer away?** On a phone, "Show me" appears
+   where that button was. At Grand Insomnia, night 1, 390 pixels wide and with the processor slowed four
+   times, the hint takes over a second. A second tap, one second after the first, chose "Show me" in all
+   three tries. Felix was written on two landings, and the hint was gone. Undo can't unsee that. At full
+   speed, a quick double tap did no harm.
+2. **Should a hint be usable without seeing its glow?** At The Seagull, night 1, put Ada in 101 and Kofi
+   in 102, and ask the porter. He says "the 2 glowing spots can't be right", and nothing that a screen
+   reader is given says which. In high contrast (forced colors), a hint's spot is only a little grayer,
+   and "not" loses its stroke, so only its square tells it from "maybe".
+3. **Is it all right that going back to a version from before notes drops every hotel's notes?**
+   README.md says that a version from before The Nightcap "keeps the other hotels'" entries. Note "maybe
+   vacant" on The Seagull's 203, open the version at 02f9677 once, and return to this one. The marks and
+   ticks are there, but the note is gone, and neither version gave a notice.
+
+### What else was tried, and held
+
+- **Setting a puzzle always finished,** with the rules built as a native program: all 999,999 nights of
+  The Two Slippers and of The Nightcap, and 72,000 spread over the other five hotels. The slowest took
+  0.3 seconds. In every hotel but Grand Insomnia, each was also solved by "Show me" alone, with no panic.
+- **Rule 8 in the browser.** 1,000 nights, in all seven hotels, had the same statements in the page as in
+  that program. Opening them all in one tab left it using 5 MB of script memory.
+- **Rule 11, with real saves.** Four earlier versions (23d2579, 8b7d915, 02f9677 and 22db720) were built,
+  and played in six hotels each. This one opened the same puzzles, with all the work that they'd saved.
+- **Dealing.** 1,260 deals, on sheets with right and wrong marks, matched a separate model in the splits
+  offered, the preview and every spot.
+- **The replay.** 84 drawn plans, wound through in steps, had the right commentary, queues on each
+  landing, and starting and finishing places.
+- **Ticks** after Back, Forward and a reload, with the back/forward cache on and off.
+- **Touch and keys:** drags on a scrolled phone, a second finger, turning the phone during a drag, Caps
+  Lock, shortcuts from a checkbox, and winding a replay by key.
+- **Storage:** blocked altogether (it warns, and plays on), and saves such as `""`, `[]` and `null`.
+  Killing the browser lost a mark made 20 seconds before, but it lost a value stored by hand too, so
+  that's the browser's doing.
