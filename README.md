@@ -39,6 +39,9 @@ shares it. Its signs are posted afresh each night, and at least one statement is
 largest takes about a second to set. Your marks, notes, ticks and solved nights are kept in the browser,
 and shared by its tabs. The undo history lasts until you leave the puzzle, or another tab changes it.
 
+Opening a puzzle never undoes another tab's work, however long it takes. The night that was opened last
+is kept apart from the work, as `roll-call.latest`. Until that has been written, an older save's is used.
+
 A night is *begun* if it's unsolved, and has a mark, a note or a tick. A hotel's card opens the begun
 night where one of those was changed last, or else its first unsolved night. Where an older save can't
 tell which was last, it takes the lowest number. The open hotel's card keeps the open night, if that's
@@ -109,6 +112,7 @@ Each change to a note is one step in the same Undo history as the marks.
 12. Writing, moving, dealing or rubbing out a mark, and "Show me", never change or lose a note.
 13. Notes never change a mark, a deal or a verdict, and the porter never calls a true note wrong.
 14. Two tabs' changes to different notes both survive.
+15. Work that a tab has shown is either kept or said to be unsaved, whatever another tab opens.
 
 Rule 5 means that exactly one plan fits the clues. The list alone can never do that, since
 any placement of the vacancies can give any order outside. That's why the guests also make statements.
@@ -141,8 +145,8 @@ These hold for hotels of any shape that have stairs. The files that are named ha
   marks, counting each side's places, deciding who could be in the queue, skipping vacant rooms, taking
   the nearest ones and penciling them in.
 - **Combining two tabs' work** makes one tab's change and keeps the other's marks and notes, except that
-  a guest who's moved leaves their old spot (`sheet.stet`, `notes.stet`). That doesn't prove that the
-  work gets saved, and today some can be lost while another tab is opening a puzzle. See REVIEWS.md.
+  a guest who's moved leaves their old spot (`sheet.stet`, `notes.stet`). That the work then gets saved
+  is only tested.
 - **The begun night that a hotel reopens** is the last in the save's order of changes, or the lowest if
   none is in that order (`register.stet`). Keeping that order, and telling whether a night is begun, are
   only tested.

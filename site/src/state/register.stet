@@ -11,6 +11,7 @@ import ../rules/venues { Night, NightNumber, Venue }
 const slot_key = "roll-call"
 
 data Register {
+  // The night that was opened last, by a version that kept that here.
   latest: Night = Night { venue: :slippers, number: 1 },
   solved: List<Night> = [],
   sheets: Map<Night, Map<Spot, Mark>> = Map(),
@@ -51,11 +52,31 @@ fn readable<T: Json + Owned>(entries: json.Node) -> List<T> {
   found
 }
 
+// A slot writes only when its value changes, so a player who changed nothing would be told of the
+// damage again on their next visit. Returns whether there was damage, and it has been written over.
+fn save_what_was_rescued() -> Bool {
+  text = Storage.get(:local, slot_key) else return false
+  rescued = rescue(text) else return false
+  if rescued.damaged_text is none { return false }
+  is_saved = Storage.set_if_unchanged(:local, slot_key, text, json.encode(rescued))
+
+  // This comes second, since that may have made room for the copy.
+  set_aside(text)
+  is_saved
+}
+
+// A tab hears of no other's saves while it's setting a puzzle, so whatever it wrote straight
+// afterward could undo their work. This comes before the first is set, which a task wouldn't.
+var was_mended_on_arrival = save_what_was_rescued()
+
 // This counts the times that another tab has saved.
 pub var outside_changes = 0
 
 live saved =
   storage.slot(slot_key, Register {}, from_text: rescue, on.outside_change: @outside_changes += 1)
+
+// This is saved just after a puzzle is set, so it's kept apart from the work.
+live last_opened = storage.slot("roll-call.latest", @saved.value.latest, shows_notice: false)
 
 fn set_aside(text: Str) { _ = Storage.set(:local, "{slot_key}.unread", text) }
 
@@ -66,23 +87,21 @@ task keep_damaged_text {
   if @saved.value.damaged_text is some(text) { set_aside(text) }
 }
 
-task report_damage {
-  run while @saved.value.damaged_text is not none
-
+fn show_damage_notice() {
   toasts.show("Some of your saved work couldn't be read.", kind: :warning, duration: 0s)
 }
 
-// The slot writes only when its value changes, so a player who changed nothing would be told again
-// on their next visit.
-task save_what_was_rescued {
-  text = @saved.value.damaged_text else return
-  _ = Storage.set_if_unchanged(:local, slot_key, text, json.encode(@saved.value))
+task report_damage {
+  run while @saved.value.damaged_text is not none
 
-  // That may have made room for a copy that didn't fit before.
-  set_aside(text)
+  show_damage_notice()
 }
 
-pub fn latest() -> Night { @saved.value.latest }
+task report_mended_damage {
+  if @was_mended_on_arrival { show_damage_notice() }
+}
+
+pub fn latest() -> Night { @last_opened.value }
 pub fn is_solved(night: Night) -> Bool { @saved.value.solved.has(night) }
 pub fn solved_at(venue: Venue) -> Int { @saved.value.solved.count(night => night.venue == venue) }
 
@@ -200,7 +219,7 @@ pub fn save_tick(night: Night, statement: Int, is_wanted: Bool) {
   })
 }
 
-pub fn save_visit(night: Night) { @saved.change(it => it.latest = night) }
+pub fn save_visit(night: Night) { @last_opened.change(it => it = night) }
 
 pub fn save_solved(night: Night) {
   @saved.change(it => if not it.solved.has(night) { it.solved.push(night) })

@@ -242,9 +242,7 @@ test "a part of a save that's unreadable as a whole costs none of the others" {
   var parts = copy sound_parts
   lost = parts.remove(each(0..parts.size))
   tab = open_with(save_of(parts + [lost.cut(':').0 + ":7"]), "/?hotel=slippers&night=2")
-  var kept = json.decode<Register>(save_of(parts))
-  kept.latest = Night { venue: :slippers, number: 2 }
-  expect stored_register(tab) == kept and tab.is_visible(notice)
+  expect stored_register(tab) == json.decode<Register>(save_of(parts)) and tab.is_visible(notice)
 }
 
 test "text that's wholly unreadable starts the player afresh, with the same notice" {
