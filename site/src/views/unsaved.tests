@@ -1,5 +1,6 @@
-import test_tabs { BrowserTab, css, open_tab, wait }
-import ../playing { marks, place, seagull, tick }
+import random
+import test_tabs { BrowserTab, css, open_blank_tab, open_tab, wait }
+import ../playing { marks, note, place, seagull, tick, type_on }
 
 with test_tabs
 
@@ -37,4 +38,83 @@ test "a tab that can't save because another has saved first goes on saying so" {
   expect tab.is_visible(warning)
   tab.reload()
   expect marks(tab, "Room", [101, 201]) == "Kofi Dev" and not tab.is_visible(warning)
+}
+
+fn work(tab: BrowserTab) -> Text {
+  ticks = tab.count(css(".statements :checked"))
+  "{marks(tab, "Room", [101, 102])}, {ticks} ticked"
+}
+
+fn make_a_change(tab: BrowserTab, edit rng: random.Rng) {
+  title = "Room {101 + rng.below(2)}"
+  match rng.below(5) {
+    0 => type_on(tab, title, "x")
+    1 => note(tab, title, "h")
+    2 => tick(tab, 1)
+    3 => tab.press_in(playing.spot(title), "delete")
+    else => tab.press("ctrl+z")
+  }
+}
+
+// The other tab's saves all work, so it shows what a reload would.
+test "whatever happens to the storage, a tab's work is either saved or said not to be" {
+  set_time_limit(120s)
+  var rng = random.new(each(1, 2, 3))
+  (tab, other) = (open_tab(seagull), open_tab(seagull))
+  var is_full = false, has_company = false
+  for step in 0..30 {
+    if rng.below(3) == 0 {
+      is_full = not is_full
+      tab.set_storage_full(is_full)
+    }
+
+    if step >= 20 and not is_full and rng.below(2) == 0 {
+      has_company = true
+      make_a_change(other, edit rng)
+    }
+
+    before = work(tab)
+    make_a_change(tab, edit rng)
+    if tab.is_visible("Dismiss") { tab.click("Dismiss") }
+    expect tab.is_visible(warning) or work(tab) == work(other)
+    if work(tab) != before and not is_full and not has_company {
+      expect not tab.is_visible(warning)
+    }
+  }
+}
+
+test "a stamp can be unsaved too, but looking around leaves nothing to save" {
+  set_time_limit(120s)
+  tab = open_tab(seagull)
+  playing.house(tab, playing.true_rooms)
+  tab.set_storage_full(true)
+  for label in ["Hotels", "Another night here"] { tab.click(label) }
+  tab.press_in(playing.spot("Room 101"), "delete")
+  tab.back()
+  expect not tab.is_visible(warning)
+  playing.run_drill(tab)
+  expect tab.is_visible(warning)
+}
+
+test "the warning is in sight at each end of the page, and covers no control" {
+  set_time_limit(120s)
+  (venue, width, height) = each(
+    ("seagull", 1280, 800),
+    ("seagull", 320, 568),
+    ("seagull", 390, 664),
+    ("insomnia", 390, 844),
+  )
+
+  tab = open_blank_tab()
+  tab.resize(width, height)
+  tab.visit("/?hotel={venue}&night=1")
+  tab.set_storage_full(true)
+  tick(tab, 1)
+  for distance in [-2000.0, 2000.0] {
+    tab.scroll_by(css(".notebook h2"), 0.0, distance)
+    box = tab.bounding_box(warning)
+    expect box.y >= -0.5 and box.y + box.height <= F64(height) + 0.5
+    expect box.x >= 0.0 and box.x + box.width <= F64(width)
+    expect not tab.bounding_boxes(css("button, label")).any(control => control.overlaps(box))
+  }
 }
