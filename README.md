@@ -54,8 +54,13 @@ keeps the old text as `roll-call.unread` if there's room, and saves what it coul
 already open leaves the save as it is until it has something to add, since a later version may have
 written it.
 
-One limit: a tab whose storage was full recovers by itself, unless another tab saves first. Then it
-may go on failing to save. It warns of that, and a reload loses its unsaved marks and notes.
+While any of a tab's work is unsaved, a line under the bar says so, and can't be dismissed. It has a row
+of its own. If a phone's page is scrolled away from that row, the line waits at the edge of the screen,
+and the page scrolls past it.
+
+A tab whose storage was full saves everything at its next change, once there's room, unless another tab
+saves first. Then it may go on failing to save, and saying so. A reload loses its unsaved marks, notes,
+ticks and stamps.
 
 A version from before The Nightcap can't read that hotel's entries. So going back to one, or saving from
 a tab that still runs one, drops them from the save as above, and keeps the other hotels'.
@@ -206,5 +211,6 @@ extra/sortable. It leaves these parts:
   a phone, a wide hotel scrolls sideways. It scrolls to a hint by itself, but not during a drag or a
   replay.
 - **Toasts for a hint or a verdict,** which should stay for as long as it's being thought about.
+- **Toasts and notices for unsaved work,** which can be dismissed, and lie over the controls.
 - **Tooltips for the notes that don't fit,** which need a pointer to rest on the spot or the keyboard's
   focus, where a finger's press would change a note. A dialog lists them.

@@ -29,6 +29,7 @@ body { background: var(--night); }
     "masthead notebook" auto
     "stage notebook" minmax(0, 1fr)
     "desk notebook" auto
+    "unsaved notebook" auto
     / minmax(0, 1fr) var(--notebook-width);
   height: 100dvh;
   background: var(--night);
@@ -76,9 +77,12 @@ dialog::backdrop { background: #100f2e99; backdrop-filter: none; }
 
 /* On a narrow screen, everything is in one column, and the page scrolls. */
 @media (max-width: 60rem) {
-  .game { grid-template: "masthead" "stage" "desk" "onward" "notebook" 1fr / minmax(0, 1fr); height: auto; min-height: 100dvh; }
+  .game { grid-template: "masthead" "stage" "desk" "onward" "unsaved" "notebook" 1fr / minmax(0, 1fr); height: auto; min-height: 100dvh; }
   .masthead h1 { font-size: 1.25rem; }
   .game .notebook { border-left: none; }
+
+  /* What's scrolled to stops clear of the warning. */
+  html:has(.unsaved) { scroll-padding-block: 2.5rem; }
 }
 
 /* Where the bar is too short for its words and its buttons, each has a line. */

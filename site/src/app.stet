@@ -10,6 +10,7 @@ import ./views/finale { Onward }
 import ./views/masthead { Masthead }
 import ./views/notebook { Notebook }
 import ./views/stage { Stage }
+import ./views/unsaved { UnsavedWarning }
 
 // No control rubs out a whole night's work unless the player has just said yes.
 claim before game.clear() { dialog.confirm returned true }
@@ -20,6 +21,7 @@ view Page() {
     <Stage key={game.night}/>
     if replay.is_triumph { <Onward/> }
     <Desk/>
+    <UnsavedWarning/>
     <Notebook key={game.night}/>
     <CarriedGuest/>
     <dialog.ConfirmDialog/>

@@ -73,7 +73,10 @@ var was_mended_on_arrival = save_what_was_rescued()
 pub var outside_changes = 0
 
 live saved =
-  storage.slot(slot_key, Register {}, from_text: rescue, on.outside_change: @outside_changes += 1)
+  storage.slot(slot_key, Register {}, from_text: rescue, shows_notice: false, on.outside_change: @outside_changes += 1)
+
+// A save that works includes the changes of any that failed before it.
+pub live has_unsaved_work = @saved.has_failed
 
 // This is saved just after a puzzle is set, so it's kept apart from the work.
 live last_opened = storage.slot("roll-call.latest", @saved.value.latest, shows_notice: false)
@@ -180,11 +183,12 @@ fn belongs(clues: Clues, known_spots: [Spot], spot: Spot, mark: Mark) -> Bool {
 
 // A tab that was asleep may have missed another's saves, so it saves only what it has changed.
 pub fn save_change(night: Night, clues: Clues, before: Sheet, after: Sheet) {
+  if before == after { return }
   @saved.change(it => {
     var newest = it.sheet(night, clues)
     newest.repeat_change(before, after)
     it.sheets[night] = newest.marks
-    if before != after { it.note_change(night) }
+    it.note_change(night)
   })
 }
 
