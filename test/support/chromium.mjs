@@ -150,6 +150,25 @@ class Tab {
     return this.run(selector => document.querySelector(selector).ariaLabel.split(": ")[1], spot(title));
   }
 
+  // For each selector, the brightness of each pixel of its first match, from 0 to 255.
+  async pictures(selectors) {
+    const { data } = await this.send("Page.captureScreenshot");
+    const crop = async (selectors, data) => {
+      const png = new Blob([Uint8Array.from(atob(data), char => char.charCodeAt(0))]);
+      const pen = new OffscreenCanvas(innerWidth, innerHeight).getContext("2d");
+      pen.drawImage(await createImageBitmap(png), 0, 0);
+      return selectors.map(selector => {
+        const { x, y, width, height } = document.querySelector(selector).getBoundingClientRect();
+        const image = pen.getImageData(...[x, y, width, height].map(Math.round));
+        return Array.from({ length: image.width * image.height }, (_, at) => {
+          const [red, green, blue] = image.data.subarray(4 * at);
+          return 0.3 * red + 0.59 * green + 0.11 * blue;
+        });
+      });
+    };
+    return this.run(crop, selectors, data);
+  }
+
   count(selector) {
     return this.run(selector => document.querySelectorAll(selector).length, selector);
   }

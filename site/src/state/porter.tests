@@ -218,3 +218,36 @@ test "the porter ignores a hidden note, and leaves when the last wrong one goes"
   note(tab, "Room 205", "x")
   expect glowing(tab).is_empty() and tab.is_visible("Ask the porter")
 }
+
+// What's announced of the hint, besides the porter's own words.
+fn announced(tab: BrowserTab) -> Text { tab.texts(css(".desk [aria-live]")).join("") }
+
+fn is_spoken_of(tab: BrowserTab, title: Str) -> Bool {
+  tab.attribute(spot(title), "aria-description") == "The porter means this."
+}
+
+test "a screen reader is told which marks are wrong, until the porter is thanked" {
+  tab = open_tab(seagull)
+  place(tab, "Ada", "Room 101")
+  place(tab, "Kofi", "Room 102")
+  tab.click("Ask the porter")
+  expect announced(tab) == "The porter means Room 101, Room 102."
+  expect [101, 102, 103].filter(number => is_spoken_of(tab, "Room {number}")) == [101, 102]
+  tab.click("Thank you")
+  expect not tab.has_text(css("body"), "porter means") and not is_spoken_of(tab, "Room 101")
+  expect tab.count(css(".hinted")) == 0
+}
+
+test "a screen reader is told which spots and which statement a hint means, as it shrinks" {
+  set_time_limit(120s)
+  tab = open_tab(seagull)
+  note(tab, "Room 201", "dhh")
+  place(tab, "Edith", "Rose Landing 1")
+  tab.click("Ask the porter")
+  said = "Dev: I was last in the queue on the Rose Landing."
+  rooms = "The porter means Room 101, Room 102"
+  expect announced(tab) == "{rooms}, Rose Landing 3, Rose Landing 4, Rose Landing 5. {said}"
+  expect tab.name_of(css(".statements li:first-child input")) == "{said} The porter means this."
+  place(tab, "Dev", "Rose Landing 3")
+  expect announced(tab) == "{rooms}, Rose Landing 4, Rose Landing 5. {said}"
+}
