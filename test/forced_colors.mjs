@@ -76,4 +76,23 @@ for (const scheme of ["light", "dark"]) {
     const stairs = ["Rose Landing", "Street"].map(it => `[aria-label^='Send the ${it}'] svg`);
     await expectSeen(tab, [...smudges, ...stairs]);
   });
+
+  contrastTest("every word and sign on the board shows", async tab => {
+    await tab.typeOn("Room 201", "ndhhn");
+    await tab.click(spot("Street 5"));
+    const label = () => {
+      const parts = document.querySelectorAll(".spot svg > text, .caption, .jotting, .stairs svg");
+      return [...parts].map((part, at) => {
+        part.dataset.part = `${at}: ${part.textContent}`;
+        return `[data-part='${part.dataset.part}']`;
+      });
+    };
+    await expectSeen(tab, await tab.run(label));
+  });
+
+  contrastTest("the cues to scroll show", async tab => {
+    await tab.resize(390, 800);
+    await tab.visit(seagull);
+    await expectSeen(tab, [".cue.left path", ".cue.right path"]);
+  });
 }

@@ -1,5 +1,7 @@
 import test_tabs { BrowserTab, css, open_tab }
 import ../playing { house, marks, note, place, reads, seagull, spot, status, true_rooms }
+import ../rules/setter
+import ../rules/spots
 
 with test_tabs
 
@@ -250,4 +252,45 @@ test "a screen reader is told which spots and which statement a hint means, as i
   expect tab.name_of(css(".statements li:first-child input")) == "{said} The porter means this."
   place(tab, "Dev", "Rose Landing 3")
   expect announced(tab) == "{rooms}, Rose Landing 4, Rose Landing 5. {said}"
+}
+
+// Checks that what's spoken of is just what glows, and returns how many statements that includes.
+fn compare_with_glow(tab: BrowserTab) -> Int {
+  clues = setter.set(:seagull, 7).clues
+  lit = spots.all(clues)
+    .map(it => it.title(clues))
+    .filter(title => { tab.count(css(".hinted[data-spot='{title}']")) == 1 })
+
+  cited = tab.texts(css(".statements .hinted p"))
+  expect announced(tab)
+    == if lit.is_empty() { "" } else { (["The porter means {lit.join(", ")}."] + cited).join(" ") }
+  expect tab.count(css("[aria-description]")) == lit.size
+  expect lit.all(title => is_spoken_of(tab, title))
+  expect tab.count(css(".statements li", showing: "The porter means this.")) == cited.size
+  expect tab.count(css(".statements .hinted", showing: "The porter means this.")) == cited.size
+  cited.size
+}
+
+test "with every kind of hint, a screen reader is told of just what glows" {
+  set_time_limit(120s)
+  tab = open_tab("/?hotel=seagull&night=7")
+  answer = setter.set(:seagull, 7)
+  for room, sleeper in answer.solution {
+    if sleeper is none { note(tab, Spot.room(room).title(answer.clues), "xx") }
+  }
+
+  playing.type_on(tab, "Rose Landing 1", "x")
+  var statement_counts = Set<Int>()
+  for button in ["Rub out", "Rub out", "Show me", "Show me", "Show me", "Show me"] {
+    tab.click("Ask the porter")
+    statement_counts.add(compare_with_glow(tab))
+
+    // The glow outlasts the porter's words while a guest is in hand.
+    tab.click("Unlisted: {answer.clues.unlisted()[0].title}")
+    _ = compare_with_glow(tab)
+    for label in ["Never mind", button] { tab.click(label) }
+    expect announced(tab) == "" and compare_with_glow(tab) == 0
+  }
+
+  expect statement_counts.size == 3
 }
