@@ -22,6 +22,8 @@ It's written in Stet, whose pages are experimental. It has only been tried in Ch
   all take the nearest rooms, and vacant ones only if they need them. Anyone who can't be in the queue
   leaves, and doesn't stop the others from staying.
 - **Ask the porter** for a hint. He points to a mistake, or to the statements that settle something next.
+  A screen reader is told which spots and statements he means, both as the hint changes and at each of
+  them. In forced colors they're framed, and the picture of the hotel keeps its own colors.
 - **Sound the alarm** to watch your plan come downstairs, and see which clues it fits. Once a guest is
   in the street, the name under them is their own. The notebook shows whom the list expected.
 - **Rub out everything** asks first, and then clears the night's marks, notes and ticks, but not its

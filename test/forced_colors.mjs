@@ -17,7 +17,7 @@ async function changes(tab, selectors, steps) {
 async function expectHinted(tab, meant, others) {
   await tab.click(labeled("Ask the porter"));
   const all = [...meant, ...others];
-  const shares = await changes(tab, all, () => tab.click(".desk .row:last-of-type > :last-child"));
+  const shares = await changes(tab, all, () => tab.click(".desk p + .row > :last-child"));
   assert.deepEqual(all.filter((_, at) => shares[at] > 0.1), meant);
   assert.deepEqual(all.filter((_, at) => shares[at] < 0.02), others);
 }

@@ -230,6 +230,23 @@ pub fn Hint.words(self) -> Text {
   }
 }
 
+// What's glowing and highlighted, for someone who can't see that.
+pub fn Hint.subjects(self, clues: Clues) -> Text {
+  titles = spots.all(clues).filter(spot => @spots.has(spot)).map(spot => spot.title(clues))
+  var words = "The porter means {titles.join(", ")}."
+  for said in clues.statements {
+    if @cites(said) {
+      words.add(" {said.speaker.title}: {said.words(clues.hotel)}")
+    }
+  }
+
+  words
+}
+
+pub fn Hint.cites(self, statement: Statement) -> Bool {
+  @reason is :follows_from(used) and used.has(statement)
+}
+
 fn speakers(said: [Statement]) -> Text {
   Guest.all
     .filter(guest => said.any(it => it.speaker == guest))

@@ -5,6 +5,9 @@ import ../rules/spots { Spot }
 import ./game
 import ./hand
 
+// What a screen reader is told at each spot or statement of a hint.
+pub const pointing = "The porter means this."
+
 var given: Hint? = none
 var sheet_when_asked = Sheet()
 

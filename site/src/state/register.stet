@@ -72,8 +72,13 @@ var was_mended_on_arrival = save_what_was_rescued()
 // This counts the times that another tab has saved.
 pub var outside_changes = 0
 
-live saved =
-  storage.slot(slot_key, Register {}, from_text: rescue, shows_notice: false, on.outside_change: @outside_changes += 1)
+live saved = storage.slot(
+  slot_key,
+  Register {},
+  from_text: rescue,
+  shows_notice: false,
+  on.outside_change: @outside_changes += 1,
+)
 
 // A save that works includes the changes of any that failed before it.
 pub live has_unsaved_work = @saved.has_failed

@@ -51,6 +51,11 @@
   color: #c5c0e8;
 }
 
+/* The frame has two colors, so that one of them shows against any wall. */
+@media (forced-colors: active) {
+  .spot.hinted { box-shadow: inset 0 0 0 2px Canvas, inset 0 0 0 6px Highlight, inset 0 0 0 8px Canvas; }
+}
+
 @media (prefers-reduced-motion: no-preference) {
   .occupant { animation: arrive 180ms ease-out; }
 }

@@ -48,6 +48,7 @@ view SpotButton(spot: Spot) {
   live guest: Guest? = if @mark is some(:guest(occupant)) { occupant } else { none }
   live noted = game.notes.shown_at(game.sheet, spot)
   live is_outside = spot.is_in_street(game.clues)
+  live is_hinted = porter.hint is some(hint) and hint.spots.has(spot)
 
   area = game.scene.spots[spot]
 
@@ -58,9 +59,10 @@ view SpotButton(spot: Spot) {
       class.outside={@is_outside}
       class.penciled={@is_outside and spot.listed(game.clues) is none}
       class.traced={@guest is not none and hand.held?.guest == @guest}
-      class.hinted={porter.hint is some(hint) and hint.spots.has(spot)}
+      class.hinted={@is_hinted}
       data-spot={spot.title(game.clues)}
       aria-label="{spot.title(game.clues)}: {describe(spot, @mark, @noted)}"
+      aria-description={if @is_hinted { porter.pointing }}
       aria-pressed={hand.held?.from == spot}
       on.click={hand.press(spot)}
       on.pointerdown={

@@ -22,6 +22,11 @@ pub view Desk() {
     } else {
       <Working/>
     }
+
+    // This is there even when it's empty, since a screen reader announces only a change.
+    <div class="sr-only" aria-live="polite" aria-atomic="true">
+      if porter.hint is some(hint) { {hint.subjects(game.clues)} }
+    </div>
   </footer>
 }
 

@@ -36,12 +36,17 @@ h3 {
 }
 
 .statements { display: grid; gap: 2px; margin: 0 -0.5rem; padding: 0; }
-.statements li { display: block; margin: 0; border-radius: 0.5rem; }
+.statements li { position: relative; display: block; margin: 0; border-radius: 0.5rem; }
 .statements label { display: flex; align-items: center; gap: 0.6rem; padding: 0.3rem 0.5rem; font: inherit; }
 .statements label:has(:checked) p { color: var(--faded-ink); text-decoration: line-through; }
 .statements p { flex: 1; margin: 0; line-height: 1.3; }
 .traced { background: #ffcf5c66; }
 .hinted { background: #c9f1f5; box-shadow: inset 0 0 0 2px #0fb5d4; }
+
+@media (forced-colors: active) {
+  .smudge { background: linear-gradient(90deg, CanvasText, transparent); forced-color-adjust: none; }
+  .hinted { outline: 4px solid Highlight; outline-offset: -4px; }
+}
 
 .ruling { margin-left: 0.3rem; font: 700 1rem var(--font-sans); color: #17794a; }
 .ruling.wrong { color: #c0271c; }

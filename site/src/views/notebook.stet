@@ -50,13 +50,16 @@ pub view Notebook() {
 }
 
 view Testimony(statement: Statement, at: Int) {
+  live is_hinted = porter.hint is some(hint) and hint.cites(statement)
+
   <li
-    class.hinted={porter.hint?.reason is some(:follows_from(used)) and used.has(statement)}
+    class.hinted={@is_hinted}
     class.traced={hand.held is some(held) and statement.mentions(held.guest)}
   >
     <label>
       <Face guest={statement.speaker}/>
       <p><b>"{statement.speaker.title}: "</b>{statement.words(game.clues.hotel)}</p>
+      if @is_hinted { <span class="sr-only">" {porter.pointing}"</span> }
       if replay.outcome is some(outcome) {
         <Ruling is_right={not outcome.objections.has(statement)}/>
       } else {

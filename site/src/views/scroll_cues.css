@@ -7,6 +7,7 @@
   width: 1.75rem;
   color: var(--gold);
   pointer-events: none;
+  forced-color-adjust: none;
 }
 
 .left { justify-self: left; background: linear-gradient(to right, #100f2ecc, transparent); }

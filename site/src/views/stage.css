@@ -6,6 +6,10 @@
   background: linear-gradient(#100f2e, #2a2562 70%, #463072);
 }
 
+/* Forced colors would repaint the words and signs, but not the picture that they're read against. */
+.stage { forced-color-adjust: none; }
+.stage :global(dialog) { forced-color-adjust: auto; }
+
 /* A unit is one step of the drawing's coordinates, at the largest scale that fits. */
 .scene {
   --unit: min(100cqw / var(--across), 100cqh / var(--down), 1.7px);
