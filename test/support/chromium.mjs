@@ -80,7 +80,7 @@ class Tab {
   }
 
   resize(width, height) {
-    const metrics = { width, height, deviceScaleFactor: 1, mobile: false };
+    const metrics = { width, height, deviceScaleFactor: 1, mobile: width < 500 };
     return this.send("Emulation.setDeviceMetricsOverride", metrics);
   }
 
@@ -127,6 +127,14 @@ class Tab {
     const press = type =>
       this.send("Input.dispatchMouseEvent", { type, ...point, button: "left", clickCount: 1 });
     return Promise.all([press("mousePressed"), press("mouseReleased")]);
+  }
+
+  touch(type, ...touchPoints) {
+    return this.send("Input.dispatchTouchEvent", { type, touchPoints });
+  }
+
+  tapAt(point) {
+    return Promise.all([this.touch("touchStart", point), this.touch("touchEnd")]);
   }
 
   async click(selector) {
