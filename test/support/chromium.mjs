@@ -122,11 +122,13 @@ class Tab {
     }, selector);
   }
 
+  mouse(type, point) {
+    return this.send("Input.dispatchMouseEvent", { type, ...point, button: "left", clickCount: 1 });
+  }
+
   // Like a person, this doesn't wait for the page between going down and coming up.
   clickAt(point) {
-    const press = type =>
-      this.send("Input.dispatchMouseEvent", { type, ...point, button: "left", clickCount: 1 });
-    return Promise.all([press("mousePressed"), press("mouseReleased")]);
+    return Promise.all([this.mouse("mousePressed", point), this.mouse("mouseReleased", point)]);
   }
 
   touch(type, ...touchPoints) {
@@ -143,7 +145,8 @@ class Tab {
   }
 
   async press(key) {
-    const stroke = type => this.send("Input.dispatchKeyEvent", { type, key });
+    const more = { Tab: { windowsVirtualKeyCode: 9 }, Enter: { text: "\r" } }[key];
+    const stroke = type => this.send("Input.dispatchKeyEvent", { type, key, ...more });
     await Promise.all([stroke("keyDown"), stroke("keyUp")]);
   }
 
