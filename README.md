@@ -24,6 +24,8 @@ It's written in Stet, whose pages are experimental. It has only been tried in Ch
 - **Ask the porter** for a hint. He points to a mistake, or to the statements that settle something next.
   A screen reader is told which spots and statements he means, both as the hint changes and at each of
   them. In forced colors they're framed, and the picture of the hotel keeps its own colors.
+  Until the hint has appeared, a second press on that button does nothing, and nor does one that lands
+  on the hint's own buttons.
 - **Sound the alarm** to watch your plan come downstairs, and see which clues it fits. Once a guest is
   in the street, the name under them is their own. The notebook shows whom the list expected.
 - **Rub out everything** asks first, and then clears the night's marks, notes and ticks, but not its
@@ -120,6 +122,7 @@ Each change to a note is one step in the same Undo history as the marks.
 13. Notes never change a mark, a deal or a verdict, and the porter never calls a true note wrong.
 14. Two tabs' changes to different notes both survive.
 15. Work that a tab has shown is either kept or said to be unsaved, whatever another tab opens.
+16. The porter changes nothing until you've been shown his hint and have asked him to.
 
 Rule 5 means that exactly one plan fits the clues. The list alone can never do that, since
 any placement of the vacancies can give any order outside. That's why the guests also make statements.
