@@ -1,4 +1,4 @@
-import test_tabs { css, open_blank_tab, open_tab, wait }
+import test_tabs { BrowserTab, css, open_blank_tab, open_tab, wait }
 import ../playing { marks, seagull, spot }
 
 with test_tabs
@@ -34,4 +34,35 @@ test "a touch that's interrupted puts the guest back" {
   expect tab.is_visible(css(".carried"))
   tab.cancel_touch()
   expect tab.is_disabled("Undo") and not tab.is_visible(css(".carried"))
+}
+
+// Fills The Two Slippers rightly, and goes on to The Seagull.
+fn leave_slippers_filled(tab: BrowserTab) {
+  tab.visit("/?hotel=slippers&night=1")
+  for (number, initial) in [(101, "j"), (102, "g"), (104, "h"), (105, "f"), (106, "c")] {
+    tab.press_in(spot("Room {number}"), initial)
+  }
+
+  for target in ["Hotels", css("a.venue-seagull")] { tab.click(target) }
+}
+
+test "a guest who's held while the night changes isn't carried into it" {
+  set_time_limit(120s)
+  tab = open_blank_tab()
+  leave_slippers_filled(tab)
+  (guest, room) = each(
+    (spot("Street 2"), spot("Room 103")),
+    (spot("Street 2"), spot("Room 101")),
+    ("Unlisted: Hana", spot("Room 103")),
+  )
+
+  tab.hover(guest)
+  tab.pointer_down()
+  tab.back()
+  tab.hover(room)
+  tab.pointer_up()
+  expect marks(tab, "Room", [101, 102, 103, 104, 105, 106]) == "June Gus blank Hana Felix Cleo"
+  expect not tab.is_visible("Never mind")
+  playing.run_drill(tab)
+  expect playing.status(tab).starts_with("All present and correct!")
 }
