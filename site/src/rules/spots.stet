@@ -56,6 +56,10 @@ pub fn Spot.is_in_street(self, clues: Clues) -> Bool {
 }
 
 pub fn Spot.accepts(self, clues: Clues, mark: Mark) -> Bool {
+  // No spot takes a guest who isn't staying, and indoors that's the only limit.
+  spec is_stranger = mark is :guest(guest) and not clues.guests.has(guest)
+  claim if is_stranger { not result } else { result or @is_in_street(clues) }
+
   if not @is_in_street(clues) { return true }
   @listed(clues) is none and mark is :guest(guest) and not clues.roll.has(guest)
 }
