@@ -31,6 +31,8 @@ It's written in Stet, whose pages are experimental. It has only been tried in Ch
 - **Rub out everything** asks first, and then clears the night's marks, notes and ticks, but not its
   stamp. One Undo brings them all back. Ticking isn't itself a step, so Undo and Redo leave other ticks
   alone.
+- When the night changes, any press or drag that's under way ends, and letting go changes nothing. Nor
+  does a press that's made while the new night is still being set.
 - On a phone, a wide hotel scrolls sideways, with a cue at each side where more of it is hidden.
 
 There are seven hotels, of 6 to 14 rooms. The round goes The Two Slippers, The Nightcap, The Seagull,
@@ -123,6 +125,7 @@ Each change to a note is one step in the same Undo history as the marks.
 14. Two tabs' changes to different notes both survive.
 15. Work that a tab has shown is either kept or said to be unsaved, whatever another tab opens.
 16. The porter changes nothing until you've been shown his hint and have asked him to.
+17. Only a night's own guests are ever in its marks and notes.
 
 Rule 5 means that exactly one plan fits the clues. The list alone can never do that, since
 any placement of the vacancies can give any order outside. That's why the guests also make statements.

@@ -60,6 +60,7 @@ pub fn Spot.accepts(self, clues: Clues, mark: Mark) -> Bool {
   spec is_stranger = mark is :guest(guest) and not clues.guests.has(guest)
   claim if is_stranger { not result } else { result or @is_in_street(clues) }
 
+  if mark is :guest(guest) and not clues.guests.has(guest) { return false }
   if not @is_in_street(clues) { return true }
   @listed(clues) is none and mark is :guest(guest) and not clues.roll.has(guest)
 }

@@ -2,9 +2,22 @@
 // presses late, so this goes by when each was made, and not by when it arrives.
 import browser
 import page
+import ./game
+
+// By the clock that stamps events. In a page test, that isn't the page's own.
+fn now() -> F64 { Event("now").time_stamp }
 
 // When the latest pointer went down, until its click comes.
 var pointer_down_at: F64? = none
+
+var night_drawn_at = 0.0
+
+task note_new_night {
+  restart on game.night
+
+  await next_draw()
+  @night_drawn_at = now()
+}
 
 // Where "Ask the porter" was, and when his hint appeared, which is none until it has.
 data Asking { button: page.Rect, answered_at: F64? }
@@ -18,7 +31,7 @@ pub action wait_for_hint(button: page.Rect) {
   // A frame is painted after its own code has run.
   if Window.is_visible() { _ = await Window.next_frame() }
   await sleep(0s)
-  @asking = Asking { button, answered_at: window.performance.now() }
+  @asking = Asking { button, answered_at: now() }
 }
 
 // A hint can scroll the page, so a second press on that button may land on anything.
@@ -30,7 +43,7 @@ fn jumps_the_hint(event: browser.PointerEvent, begun_at: F64) -> Bool {
 }
 
 fn drop_if_early(event: browser.PointerEvent, begun_at: F64) {
-  if jumps_the_hint(event, begun_at) {
+  if begun_at < @night_drawn_at or jumps_the_hint(event, begun_at) {
     event.stop_propagation()
     event.prevent_default()
   }

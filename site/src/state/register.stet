@@ -182,7 +182,6 @@ fn Register.sheet(self, night: Night, clues: Clues) -> Sheet {
 }
 
 fn belongs(clues: Clues, known_spots: [Spot], spot: Spot, mark: Mark) -> Bool {
-  if mark is :guest(guest) and not clues.guests.has(guest) { return false }
   known_spots.has(spot) and spot.accepts(clues, mark)
 }
 

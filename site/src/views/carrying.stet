@@ -17,6 +17,12 @@ pub live is_carrying = @drag.is_lifted
 
 pub fn begin(held: Held, event: PointerEvent) { @drag.begin(held, event.handle) }
 
+task end_with_the_night {
+  restart on game.night
+
+  @drag.stop()
+}
+
 fn spot_under_pointer() -> Spot? {
   picture = try page.rect("#scene")
   scale = F64(game.frame.width) / picture.width
