@@ -1,21 +1,26 @@
 #!/usr/bin/env node
 // A tab that's setting a puzzle doesn't hear what another saves, until it has finished.
 import assert from "node:assert/strict";
-import { browserTest, insomnia, labeled, seagull, sleep } from "./support/chromium.mjs";
+import { browserTest, insomnia, labeled, seagull, sleep, spot } from "./support/chromium.mjs";
 
 const firstTick = ".statements li:first-child input";
 
-// Takes steps while this tab opens Grand Insomnia, and then gives it time to do any harm.
-async function whileOpening(tab, start, steps) {
-  await tab.slowDown(4);
+// Takes steps while this tab is busy drawing a match for `result`, and then gives it time to do any
+// harm.
+async function whileBusy(tab, start, result, steps) {
   await start();
-  let isOpen = false;
-  const opened = tab.settle(".game.venue-insomnia").then(() => (isOpen = true));
+  let isDone = false;
+  const done = tab.settle(result).then(() => (isDone = true));
   await sleep(500);
   await steps();
-  assert(!isOpen, "the hotel opened too soon for this to test anything");
-  await opened;
+  assert(!isDone, "the tab finished too soon for this to test anything");
+  await done;
   await sleep(1000);
+}
+
+async function whileOpening(tab, start, steps) {
+  await tab.slowDown(4);
+  await whileBusy(tab, start, ".game.venue-insomnia", steps);
 }
 
 const byAddress = (tab, steps) => whileOpening(tab, () => tab.startLoading(insomnia), steps);
@@ -81,4 +86,27 @@ browserTest("work outlasts the opening of a tab that finds the save damaged", as
 
   await byAddress(await openTab(), () => carryOn(tab));
   await expectAllKept(tab);
+});
+
+// Has a tab click these the moment that it draws a match for `result`, before it can hear anything.
+async function clickAtOnce(tab, result, selectors) {
+  const watch = (result, selectors) =>
+    new MutationObserver((_, observer) => {
+      if (!document.querySelector(result)) return;
+      observer.disconnect();
+      const click = () => selectors.forEach(selector => document.querySelector(selector).click());
+      scheduler.postTask(click, { priority: "user-blocking" });
+    }).observe(document, { childList: true, subtree: true });
+  const source = `(${watch})(...${JSON.stringify([result, selectors])})`;
+  await tab.send("Page.enable");
+  await tab.send("Page.addScriptToEvaluateOnNewDocument", { source });
+}
+
+browserTest("both tabs' work is kept if one is used the moment that it opens", async openTab => {
+  const [tab, other] = [await startWork(openTab), await openTab()];
+  await clickAtOnce(other, ".game.venue-insomnia", [spot("Room 101")]);
+  await byAddress(other, () => carryOn(tab));
+  await expectAllKept(tab);
+  await tab.visit(insomnia);
+  assert.equal(await tab.reads("Room 101"), "vacant");
 });
