@@ -47,6 +47,11 @@ and shared by its tabs. The undo history lasts until you leave the puzzle, or an
 
 Opening a puzzle never undoes another tab's work, however long it takes. The night that was opened last
 is kept apart from the work, as `roll-call.latest`. Until that has been written, an older save's is used.
+A tab that has been busy with a puzzle or a hint needs a moment to hear what the others have saved. A
+move in that moment shows at once, and is saved when it's over, or as the tab is left.
+
+One limit: if two tabs make changes at the same instant, faster than a person could switch, one of them
+may be lost with no warning.
 
 A night is *begun* if it's unsolved, and has a mark, a note or a tick. A hotel's card opens the begun
 night where one of those was changed last, or else its first unsolved night. Where an older save can't

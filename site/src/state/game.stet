@@ -10,6 +10,7 @@ import ../scene/layout { Layout }
 import ./register
 
 pub var night = night_on_arrival()
+var opened_at = Clock.monotonic()
 
 pub live puzzle = setter.set(@night.venue, @night.number)
 pub live clues = @puzzle.clues
@@ -54,6 +55,7 @@ fn saved_work() -> Work {
 
 pub fn open(wanted: Night) {
   @night = wanted
+  @opened_at = Clock.monotonic()
   @work = saved_work()
   @history.clear()
 }
@@ -99,6 +101,7 @@ task remember_night {
   restart on @night
 
   register.save_visit(@night)
+  register.note_busy_since(@opened_at)
 }
 
 // The history is dropped, or Undo would erase the other tab's work.

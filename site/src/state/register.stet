@@ -110,8 +110,8 @@ task report_mended_damage {
 }
 
 pub fn latest() -> Night { @last_opened.value }
-pub fn is_solved(night: Night) -> Bool { @saved.value.solved.has(night) }
-pub fn solved_at(venue: Venue) -> Int { @saved.value.solved.count(night => night.venue == venue) }
+pub fn is_solved(night: Night) -> Bool { @current.solved.has(night) }
+pub fn solved_at(venue: Venue) -> Int { @current.solved.count(night => night.venue == venue) }
 
 fn first_unsolved(venue: Venue, from: NightNumber = 1) -> Night {
   var night = Night { venue, number: from }
@@ -123,11 +123,11 @@ pub fn unsolved_after(night: Night) -> Night {
   first_unsolved(night.venue, from: night.following().number)
 }
 
-pub fn is_begun(night: Night) -> Bool { @saved.value.is_begun(night) }
+pub fn is_begun(night: Night) -> Bool { @current.is_begun(night) }
 
 // Where a hotel reopens.
 pub fn night_to_resume(venue: Venue) -> Night {
-  @saved.value.last_begun(venue) else first_unsolved(venue)
+  @current.last_begun(venue) else first_unsolved(venue)
 }
 
 fn Register.is_begun(self, night: Night) -> Bool {
@@ -167,7 +167,7 @@ fn Register.note_change(edit self, night: Night) {
   @changed.push(night)
 }
 
-pub fn sheet_for(night: Night, clues: Clues) -> Sheet { @saved.value.sheet(night, clues) }
+pub fn sheet_for(night: Night, clues: Clues) -> Sheet { @current.sheet(night, clues) }
 
 // Saved marks may have been edited by hand, so any that don't belong in this puzzle are left out.
 fn Register.sheet(self, night: Night, clues: Clues) -> Sheet {
@@ -185,18 +185,7 @@ fn belongs(clues: Clues, known_spots: [Spot], spot: Spot, mark: Mark) -> Bool {
   known_spots.has(spot) and spot.accepts(clues, mark)
 }
 
-// A tab that was asleep may have missed another's saves, so it saves only what it has changed.
-pub fn save_change(night: Night, clues: Clues, before: Sheet, after: Sheet) {
-  if before == after { return }
-  @saved.change(it => {
-    var newest = it.sheet(night, clues)
-    newest.repeat_change(before, after)
-    it.sheets[night] = newest.marks
-    it.note_change(night)
-  })
-}
-
-pub fn notes_for(night: Night, clues: Clues) -> Notes { @saved.value.notes_on(night, clues) }
+pub fn notes_for(night: Night, clues: Clues) -> Notes { @current.notes_on(night, clues) }
 
 fn Register.notes_on(self, night: Night, clues: Clues) -> Notes {
   var written = @notes.get(night) else return Notes {}
@@ -205,30 +194,98 @@ fn Register.notes_on(self, night: Night, clues: Clues) -> Notes {
   Notes { written }
 }
 
-// As with marks, a tab saves only the notes that it has changed.
-pub fn save_notes(night: Night, clues: Clues, before: Notes, after: Notes) {
-  if before == after { return }
-  @saved.change(it => {
-    var newest = it.notes_on(night, clues)
-    newest.repeat_change(before, after)
-    it.notes[night] = newest.written
-    it.note_change(night)
-  })
+pub fn ticks_for(night: Night) -> List<Int> { @current.ticks.get(night) else [] }
+
+// A tab that was asleep may have missed another's saves, so it saves only what it has changed.
+type Change =
+  | marks(clues: Clues, before: Sheet, after: Sheet)
+  | notes(clues: Clues, before: Notes, after: Notes)
+  | tick(statement: Int, is_wanted: Bool)
+  | stamp
+
+fn Register.apply(edit self, night: Night, change: Change) {
+  match change {
+    :marks(clues, before, after) => {
+      var newest = @sheet(night, clues)
+      newest.repeat_change(before, after)
+      @sheets[night] = newest.marks
+    }
+    :notes(clues, before, after) => {
+      var newest = @notes_on(night, clues)
+      newest.repeat_change(before, after)
+      @notes[night] = newest.written
+    }
+    :tick(statement, is_wanted) => {
+      edit ticked = @ticks.get_or_insert(night, [])
+      ticked.retain(other => other != statement)
+      if is_wanted { ticked.push(statement) }
+    }
+    :stamp => if not @solved.has(night) { @solved.push(night) }
+  }
+
+  if change is not :stamp { @note_change(night) }
 }
 
-pub fn ticks_for(night: Night) -> List<Int> { @saved.value.ticks.get(night) else [] }
+pub fn save_change(night: Night, clues: Clues, before: Sheet, after: Sheet) {
+  if before != after { save(night, :marks(clues, before, after)) }
+}
+
+pub fn save_notes(night: Night, clues: Clues, before: Notes, after: Notes) {
+  if before != after { save(night, :notes(clues, before, after)) }
+}
 
 pub fn save_tick(night: Night, statement: Int, is_wanted: Bool) {
-  @saved.change(it => {
-    edit ticked = it.ticks.get_or_insert(night, [])
-    ticked.retain(other => other != statement)
-    if is_wanted { ticked.push(statement) }
-    it.note_change(night)
-  })
+  save(night, :tick(statement, is_wanted))
 }
+
+pub fn save_solved(night: Night) { save(night, :stamp) }
 
 pub fn save_visit(night: Night) { @last_opened.change(it => it = night) }
 
-pub fn save_solved(night: Night) {
-  @saved.change(it => if not it.solved.has(night) { it.solved.push(night) })
+// Changes that show already, and are saved once this tab has caught up with the others.
+var held_back: List<(Night, Change)> = []
+
+live current = {
+  var whole = copy @saved.value
+  for (night, change) in @held_back { whole.apply(night, change) }
+  whole
+}
+
+fn save(night: Night, change: Change) {
+  @held_back.push((night, change))
+  if not catch_up.running { save_held_back() }
+}
+
+fn save_held_back() {
+  changes = replace(edit @held_back, [])
+  if changes.is_empty() { return }
+  @saved.change(it => for (night, change) in changes { it.apply(night, change) })
+}
+
+// A busy tab goes on reading the save as it was, and a write from there would undo what other tabs
+// have done since. Nobody can switch tabs and make a move in a quarter of a second.
+pub fn note_busy_since(start: MonotonicTime) {
+  if Clock.monotonic() - start > 250ms { catch_up() }
+}
+
+// The news comes in when the page is idle. One sleep might all be spent on drawing, so this waits
+// for several in a row that bring none.
+action catch_up() {
+  restart if running
+
+  var quiet_spells = 0
+  while quiet_spells < 5 {
+    heard = @outside_changes
+    await sleep(40ms)
+    quiet_spells = if @outside_changes == heard { quiet_spells + 1 } else { 0 }
+  }
+
+  save_held_back()
+}
+
+task save_on_leaving {
+  loop {
+    await Window.wait_for(["pagehide"])
+    save_held_back()
+  }
 }
