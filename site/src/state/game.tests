@@ -96,3 +96,16 @@ test "rubbing out everything takes hidden notes too, and one Undo brings all bac
   tab.press_in(playing.spot("Room 201"), "delete")
   expect kept(tab) == "blank, maybe Hana [1]"
 }
+
+test "rubbing out everything is saved, notes and all, and so is undoing it" {
+  set_time_limit(120s)
+  tab = open_tab(seagull)
+  place(tab, "Dev", "Room 201")
+  playing.note(tab, "Room 202", "h")
+  rub_out_everything(tab)
+  is_undone = each(false, true)
+  if is_undone { tab.click("Undo") }
+  tab.reload()
+  expect marks(tab, "Room", [201, 202])
+    == if is_undone { "Dev blank, maybe Hana" } else { "blank blank" }
+}
