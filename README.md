@@ -5,7 +5,7 @@ remember their room. From the night clerk's smudged list of who came out when, a
 the guests recall, work out who slept where and which rooms were vacant.
 
     stet run --watch    # serves it at http://127.0.0.1:8080
-    stet test           # needs Node 22.15 or later, and Chromium
+    stet test           # needs Node 22.15 or later, and Chromium. --scripts adds those in test/
     stet prove
     stet release        # writes the site to site/dist
 
@@ -19,8 +19,9 @@ It's written in Stet, whose pages are experimental. It has only been tried in Ch
   Someone unknown leaves a guess who could be them, which is anyone with no other place in that queue.
   Guests already in a corridor stay put if its queue can fit around them all, in order, in rooms that
   aren't marked vacant, and the rest take the nearest rooms that keep the order. If it can't fit, they
-  all take the nearest rooms, and vacant ones only if they need them. Anyone who can't be in the queue
-  leaves, and doesn't stop the others from staying.
+  all take the nearest rooms that aren't marked vacant. If a corridor has too few of those, its queue
+  takes the nearest rooms, vacant or not. It needn't spare as many vacancies as it could. Anyone who
+  can't be in the queue leaves, and doesn't stop the others from staying.
 - **Ask the porter** for a hint. He points to a mistake, or to the statements that settle something next.
   A screen reader is told which spots and statements he means, both as the hint changes and at each of
   them. In forced colors they're framed, and the picture of the hotel keeps its own colors.
@@ -73,8 +74,8 @@ A tab whose storage was full saves everything at its next change, once there's r
 saves first. Then it may go on failing to save, and saying so. A reload loses its unsaved marks, notes,
 ticks and stamps.
 
-A version from before The Nightcap can't read that hotel's entries. So going back to one, or saving from
-a tab that still runs one, drops them from the save as above, and keeps the other hotels'.
+Going back to an older version may lose what that version doesn't know, such as notes or The Nightcap's
+work, and perhaps with no notice. A tab that still runs one may fail to save.
 
 ## Notes
 
@@ -155,6 +156,8 @@ These hold for hotels of any shape that have stairs. The files that are named ha
 - **Your marks** never have a guest in two rooms, or twice in one queue. Writing, rubbing out or swapping
   marks changes no other spot, except that a guest leaves their old room, or their old place in that
   queue. Your plan has just the guests that you've penciled in rooms (`sheet.stet`).
+- **A spot** refuses a guest who isn't staying that night, and indoors it takes any other mark
+  (`spots.stet`). That the page always asks it is only tested.
 - **A note** shows just when no mark hides it. Stepping it goes from none to "maybe", to "not" and back,
   and changes no other. A hidden note can't be stepped, and clearing its spot keeps it (`notes.stet`).
 - **Dealing** splits a queue into two that merge back into it, and offers just the splits that there's
@@ -197,6 +200,15 @@ The proofs share these gaps:
 - **Rules 12 to 14,** in the page. The functions that mark, deal and judge are never given the notes,
   and those that change notes can only read the marks. That the page keeps the two apart as it undoes,
   saves and follows other tabs is tested with each kind of move, and with a tab that missed a save.
+- **Rule 15.** Scripts work in one tab while another is really busy opening Grand Insomnia or finding a
+  hint. Drawn sessions fill and free the storage. The moment that a tab waits to catch up is judged by
+  time, which has been tried with the processor slowed up to twelve times. The warning is checked to be
+  in sight and clear of the controls, at each end of the page, in four windows.
+- **Rule 16,** with taps, a held click and keys that are all made while the porter is thinking.
+- **Rule 17,** after each event of the page's tests, which include holding a mouse or a finger down while
+  the night changes.
+- That what a screen reader is given of a hint is just what glows, for each kind of hint. No real screen
+  reader has been tried. What shows in light and dark forced colors is checked by its pixels.
 - That a puzzle is found for a night, and can be solved using at most two statements at a time, so
   that the porter finds a hint. Small puzzles are also checked by trying every guest in every room.
   The Nightcap gets both checks on nights drawn from its whole range.
@@ -214,6 +226,9 @@ The proofs share these gaps:
 | scene/ | Where things go in the picture, and where each guest is at each moment of a replay |
 | state/ | The page's vars, and what changes them |
 | views/ | The HTML and SVG, each file with its own styles |
+
+The scripts in test/ drive the built site in Chromium, since a page test can't make a tab busy or force
+its colors.
 
 The page uses Stet's look, dialog, toasts, tooltips, shortcuts, icons, undo, and the drag helper from
 extra/sortable. It leaves these parts:
