@@ -1,5 +1,8 @@
 # Reviews
 
+Both bugs below have since been fixed, and the owner has answered the questions. README.md says what
+holds today.
+
 ## 2027-01-08, at 4f93828
 
 One bug, and three things for the owner to decide. All were seen in the built site, in headless Chromium.
