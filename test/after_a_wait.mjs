@@ -4,10 +4,10 @@ import assert from "node:assert/strict";
 import {
   byAddress, byCard, carryOn, expectAllKept, firstTick, startWork, whileBusy,
 } from "./support/busy.mjs";
-import { browserTest, insomnia, labeled, sleep, spot } from "./support/chromium.mjs";
+import { browserTest, insomnia, labeled, seagull, sleep, spot } from "./support/chromium.mjs";
 
 // Has a tab click these the moment that it draws a match for `result`, before it can hear anything.
-// It's armed in the page that's open, and in any that's loaded later.
+// It's armed in the page that's open, and in any that's loaded later, until the result is called.
 async function clickAtOnce(tab, result, selectors) {
   const watch = (result, selectors) => {
     const click = () => selectors.forEach(selector => document.querySelector(selector).click());
@@ -21,7 +21,9 @@ async function clickAtOnce(tab, result, selectors) {
 
   const source = `(${watch})(...${JSON.stringify([result, selectors])})`;
   await tab.send("Page.enable");
-  await tab.send("Page.addScriptToEvaluateOnNewDocument", { source, runImmediately: true });
+  const script = { source, runImmediately: true };
+  const { identifier } = await tab.send("Page.addScriptToEvaluateOnNewDocument", script);
+  return () => tab.send("Page.removeScriptToEvaluateOnNewDocument", { identifier });
 }
 
 async function askingThePorter(tab, steps) {
@@ -54,6 +56,31 @@ for (const [wait, result] of [
     await expectEachKind(tab);
   });
 }
+
+browserTest("a move that's undone the moment that a hotel opens can be redone", async openTab => {
+  const tab = await openTab();
+  await tab.visit(seagull);
+  const felixIn401 = [spot("Street 1"), spot("Room 401")];
+  const adaIn402 = [labeled("Unlisted: Ada"), spot("Room 402")];
+  const moves = [...felixIn401, ...adaIn402, labeled("Undo"), firstTick];
+  const disarm = await clickAtOnce(tab, ".game.venue-insomnia", moves);
+  await tab.click(labeled("Hotels"));
+  await tab.click("a.venue-insomnia");
+  await tab.settle(".game.venue-insomnia");
+  await sleep(1000);
+
+  const shown = async () => [
+    await tab.reads("Room 401"),
+    await tab.reads("Room 402"),
+    await tab.count(`${firstTick}:checked`),
+  ];
+  assert.deepEqual(await shown(), ["Felix", "blank", 1]);
+  assert.equal(await tab.count(`${labeled("Redo")}:enabled`), 1);
+
+  await disarm();
+  await tab.visit(insomnia);
+  assert.deepEqual(await shown(), ["Felix", "blank", 1]);
+});
 
 browserTest("work that's done the moment that a hotel opens outlasts leaving it", async openTab => {
   const tab = await openTab();

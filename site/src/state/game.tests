@@ -53,6 +53,49 @@ test "Undo and Redo leave the ticks that were made since, in any tab" {
   expect kept(tab) == "blank [3]" and kept(other) == "blank [3]"
 }
 
+test "Undo and Redo change just the ticks that their own step rubbed out" {
+  tab = open_tab(seagull)
+  tick(tab, 1)
+  rub_out_everything(tab)
+  tab.click("Undo")
+  expect kept(tab) == "blank [1]"
+  for row in [1, 2] { tick(tab, row) }
+  tab.click("Redo")
+  expect kept(tab) == "blank [2]"
+  tab.click("Undo")
+  expect kept(tab) == "blank [1 2]"
+  place(tab, "Dev", "Room 201")
+  for step in ["Undo", "Redo"] { tab.click(step) }
+  expect kept(tab) == "Dev [1 2]" and tab.is_disabled("Redo")
+}
+
+test "a mark that's made after rubbing out everything is undone and redone without its ticks" {
+  tab = open_tab(seagull)
+  tick(tab, 1)
+  rub_out_everything(tab)
+  place(tab, "Dev", "Room 201")
+  tab.click("Undo")
+  expect kept(tab) == "blank []"
+  tick(tab, 1)
+  tab.click("Redo")
+  expect kept(tab) == "Dev [1]"
+}
+
+test "rubbing out the same tick twice is two steps, and a move that changes nothing is none" {
+  tab = open_tab(seagull)
+  for _ in 0..2 {
+    tick(tab, 1)
+    rub_out_everything(tab)
+  }
+
+  tab.press_in(playing.spot("Room 201"), "delete")
+  for is_last in [false, true] {
+    tab.click("Undo")
+    expect kept(tab) == "blank [1]" and tab.is_disabled("Undo") == is_last
+    tick(tab, 1)
+  }
+}
+
 test "rubbing out everything leaves the stamp, and other nights" {
   set_time_limit(120s)
   tab = open_tab("/?hotel=seagull&night=7")

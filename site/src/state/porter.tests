@@ -5,6 +5,15 @@ import ../rules/spots
 
 with test_tabs
 
+// The titles of the spots that glow at The Seagull, with the rooms first.
+fn glowing(tab: BrowserTab) -> List<Text> {
+  clues = setter.set(:seagull, 1).clues
+  titles = spots.all(clues).map(it => it.title(clues)).sorted()
+  found = titles.filter(title => tab.count(css(".hinted[data-spot='{title}']")) == 1)
+  expect tab.count(css(".spot.hinted")) == found.size
+  found
+}
+
 test "a hint shows which statement settles which spots, and can be followed by hand" {
   tab = open_tab(seagull)
   tab.click("Ask the porter")
@@ -63,6 +72,22 @@ test "a hint is withdrawn when a mark that it rested on goes" {
   place(tab, "Hana", "Street 3")
   expect tab.is_visible(css(".hinted[data-spot='Room 204']"))
   tab.press_in(spot("Room 205"), each("delete", "k"))
+  expect tab.count(css(".hinted")) == 0 and tab.is_visible("Ask the porter")
+}
+
+test "a hint outlasts another tab's note, but not its rubbing out a mark" {
+  (tab, other) = (open_tab(seagull), open_tab(seagull))
+  for title in ["Room 203", "Room 205"] { tab.click(spot(title)) }
+  tab.click("Ask the porter")
+  settled: List<Text> = [
+    "Room 101", "Room 102", "Room 201", "Room 204", "Rose Landing 1", "Rose Landing 3",
+    "Rose Landing 4", "Rose Landing 5",
+  ]
+
+  expect glowing(tab) == settled
+  note(other, "Room 201", "d")
+  expect reads(tab, "Room 201") == "Room 201: blank, maybe Dev" and glowing(tab) == settled
+  other.press_in(spot("Room 205"), "delete")
   expect tab.count(css(".hinted")) == 0 and tab.is_visible("Ask the porter")
 }
 
@@ -125,13 +150,6 @@ test "on a phone, one of a hint's spots is in sight for as long as any is left" 
     expect shows_a_glow(tab)
     tab.click("Show me")
   }
-}
-
-fn glowing(tab: BrowserTab) -> List<Text> {
-  titles = ["Room 101", "Room 204", "Room 205", "Rose Landing 1"]
-  found = titles.filter(title => tab.count(css(".hinted[data-spot='{title}']")) == 1)
-  expect tab.count(css(".spot.hinted")) == found.size
-  found.map(title => "{title}")
 }
 
 test "the porter takes wrong marks first, then wrong notes, and then gives his usual hint" {

@@ -96,6 +96,33 @@ test "two tabs on different nights keep their marks apart" {
   expect marks(two, "Room", [101, 102, 103]) == "blank Ada blank"
 }
 
+test "another tab's change to another night leaves this one's Undo" {
+  one = open_tab(seagull)
+  place(one, "Dev", "Room 201")
+  two = open_tab("/?hotel=seagull&night=2")
+  two.click(spot("Room 101"))
+  expect one.is_enabled("Undo")
+  one.click("Undo")
+  for tab in [one, two] { tab.reload() }
+  expect rooms(one) == "blank blank blank blank blank blank blank blank"
+  expect marks(two, "Room", [101]) == "vacant"
+}
+
+test "the night that was opened last comes from its own key, or else from an older save" {
+  older = `{"latest":{"venue":"gables","number":4}}`
+  (latest, heading) = each(
+    (`{"venue":"nightcap","number":5}`, "The Nightcap, night 5"),
+    ("oops", "Twin Gables, night 4"),
+  )
+
+  tab = open_blank_tab()
+  tab.store(:local, "roll-call", older)
+  tab.store(:local, "roll-call.latest", latest)
+  tab.visit("/")
+  expect tab.texts(css("h2")) == [heading] and tab.count(css(".toast, .unsaved")) == 0
+  expect tab.stored(:local, "roll-call") == older
+}
+
 test "the game goes on when nothing can be saved" {
   tab = open_tab(seagull)
   tab.set_storage_full(true)
@@ -270,6 +297,19 @@ test "a bad entry that arrives while the page is open costs nothing else, heard 
   expect tab.stored(:local, "roll-call.unread") == second
   tab.reload()
   expect marks(tab, "Room", [101, 103]) == "vacant vacant" and tallies(tab) == ["2 solved"]
+  expect not tab.is_visible(notice)
+}
+
+test "a tab that has mended a save gives the notice again only for new damage" {
+  tab = open_with(save_with("null", 1), "/")
+  tab.click("Dismiss")
+  tab.click(spot("Room 101"))
+  tab.store(:local, "roll-call", save_of(sound_parts))
+  expect not tab.is_visible(notice)
+  tab.store(:local, "roll-call", save_with("null", 2))
+  expect tab.is_visible(notice)
+  tab.click("Dismiss")
+  tab.click(spot("Room 102"))
   expect not tab.is_visible(notice)
 }
 

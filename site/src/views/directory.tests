@@ -35,6 +35,12 @@ test "a solved night is counted once, and isn't offered again" {
   expect tab.texts(css("h2")) == ["The Seagull, night 3"]
 }
 
+test "the night after a hotel's last is its first" {
+  tab = open_tab("/?hotel=slippers&night=999999")
+  for label in ["Hotels", "Another night here"] { tab.click(label) }
+  expect tab.texts(css("h2")) == ["The Two Slippers, night 1"]
+}
+
 test "leaving in the middle of a winning replay doesn't stamp the next night" {
   tab = open_tab(seagull)
   tab.set_frame_rate(5)

@@ -5,6 +5,21 @@ import ../rules/venues { Venue }
 
 with test_tabs
 
+test "the round's last hotel offers another night, and no hotel to go on to" {
+  set_time_limit(120s)
+  tab = open_tab("/?hotel=insomnia&night=1")
+  initials = "kajdefgbci"
+  for at, number in [102, 103, 202, 203, 302, 303, 401, 402, 403, 404] {
+    playing.type_on(tab, "Room {number}", initials[at..at + 1])
+  }
+
+  run_drill(tab)
+  expect playing.status(tab).starts_with("All present and correct!")
+  expect tab.is_visible(css(".stamp")) and tab.texts(css(".onward a")) == ["Stay another night"]
+  tab.click("Stay another night")
+  expect tab.texts(css("h2")) == ["Grand Insomnia, night 2"]
+}
+
 fn links_cover(tab: BrowserTab, selector: Str) -> Bool {
   links = tab.bounding_boxes(css(".onward a"))
   tab.bounding_boxes(css(selector)).any(box => links.any(link => link.overlaps(box)))

@@ -28,6 +28,20 @@ test "a tab says that work is unsaved until it has been saved" {
   expect marks(tab, "Room", [101, 102, 103]) == "Kofi Ada Basil"
 }
 
+test "a tab that had heard another's save before its storage filled up saves again" {
+  tab = open_tab(seagull)
+  place(open_tab(seagull), "Dev", "Room 201")
+  expect marks(tab, "Room", [201]) == "Dev"
+  tab.set_storage_full(true)
+  place(tab, "Kofi", "Room 101")
+  expect tab.has_text(warning, "Unsaved")
+  tab.set_storage_full(false)
+  place(tab, "Ada", "Room 102")
+  expect not tab.is_visible(warning)
+  tab.reload()
+  expect marks(tab, "Room", [201, 101, 102]) == "Dev Kofi Ada"
+}
+
 test "a tab that can't save because another has saved first goes on saying so" {
   set_time_limit(120s)
   tab = open_tab(seagull)
