@@ -1,5 +1,5 @@
 import test_tabs { css, open_blank_tab, open_tab }
-import ./playing
+import ./playing { run_drill, seagull, solve, status }
 import ./rules/setter
 import ./rules/venues { Venue }
 
@@ -38,9 +38,9 @@ test "a link to any hotel opens the published puzzle, and its answer is accepted
   expect tab.texts(css(".statements p"))
     == clues.statements.map(it => "{it.speaker.title}: {it.words(clues.hotel)}")
 
-  playing.solve(tab, night)
-  playing.run_drill(tab)
-  expect playing.status(tab).starts_with("All present and correct!")
+  solve(tab, night)
+  run_drill(tab)
+  expect status(tab).starts_with("All present and correct!")
   expect tab.texts(css(".ruling")).join("")
     == "✓".repeat(clues.guests.size - venue.smudges + clues.statements.size)
 }
@@ -57,5 +57,5 @@ test "the largest hotel fits a phone, with spots that a finger can hit" {
 
 test "nothing that a visitor does at random breaks the page" {
   set_time_limit(120s)
-  open_tab(each("/", playing.seagull)).run_random_steps(80)
+  open_tab(each("/", seagull)).run_random_steps(80)
 }

@@ -1,6 +1,8 @@
 // The Nightcap, played in the page.
 import test_tabs { BrowserTab, css, open_tab }
-import ./playing { marks, note, reads, run_drill, spot, status }
+import ./playing {
+  card, choose, deal, house_slippers, marks, note, reads, run_drill, seagull, spot, status,
+}
 
 with test_tabs
 
@@ -38,10 +40,7 @@ test "guests reach the street by their rooms and the signs, whoever is put where
 test "the landing is dealt back to the two upper corridors, nearest rooms first" {
   tab = open_with_signs(4, "left")
   for at, key in ["l", "a", "i", "x"] { tab.press_in(spot("Rose Landing {at + 1}"), key) }
-  for label in ["Send the Rose Landing queue back up", "2 left, 1 right", "Pencil it in"] {
-    tab.click(label)
-  }
-
+  deal(tab, "Rose Landing", "2 left, 1 right")
   expect marks(tab, "Room", [202, 203, 201, 204]) == "Lulu Ada Ivo blank"
 }
 
@@ -49,10 +48,7 @@ test "the round leads from The Two Slippers, and the porter leads on to The Seag
   set_time_limit(120s)
   tab = open_tab("/")
   expect tab.texts(css("h2")) == ["The Two Slippers, night 1"]
-  for (room, key) in [(101, "j"), (102, "g"), (104, "h"), (105, "f"), (106, "c")] {
-    tab.press_in(spot("Room {room}"), key)
-  }
-
+  house_slippers(tab)
   run_drill(tab)
   tab.click("On to The Nightcap")
   expect tab.address() == "/?hotel=nightcap&night=1"
@@ -63,17 +59,15 @@ test "the round leads from The Two Slippers, and the porter leads on to The Seag
   run_drill(tab)
   expect status(tab).starts_with("All present and correct!") and tab.is_visible(css(".stamp"))
   tab.click("On to The Seagull")
-  expect tab.address() == playing.seagull
+  expect tab.address() == seagull
 }
 
 test "a note begins a night, where the hotel reopens after a reload" {
   tab = open_tab("/?hotel=nightcap&night=3")
   note(tab, "Room 204", "x")
-  tab.click("Hotels")
-  tab.click(css("a.venue-slippers"))
+  choose(tab, "slippers")
   tab.reload()
-  tab.click("Hotels")
-  expect tab.texts(css("a.venue-nightcap .night")) == ["Night 3, begun"]
+  expect card(tab, "nightcap") == "Night 3, begun"
   tab.visit("/?hotel=nightcap")
   expect tab.texts(css("h2")) == ["The Nightcap, night 3"]
   expect reads(tab, "Room 204") == "Room 204: blank, maybe vacant"

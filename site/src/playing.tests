@@ -16,6 +16,35 @@ pub fn open_with(saved_text: Str, address: Str) -> BrowserTab {
   tab
 }
 
+pub fn on_phone(address: Str) -> BrowserTab {
+  tab = open_blank_tab()
+  tab.add_touch_screen()
+  tab.resize(390, 800)
+  tab.visit(address)
+  tab
+}
+
+// Goes to a hotel by its card.
+pub fn choose(tab: BrowserTab, venue: Str) {
+  tab.click("Hotels")
+  tab.click(css("a.venue-{venue}"))
+}
+
+pub fn choose_another_night(tab: BrowserTab) {
+  tab.click("Hotels")
+  tab.click("Another night here")
+}
+
+// What a hotel's card says of its night, having checked that its link agrees.
+pub fn card(tab: BrowserTab, venue: Str) -> Text {
+  tab.click("Hotels")
+  said = tab.texts(css("a.venue-{venue} .night")).join("")
+  number = said.replace("Night ", "").cut(',').0
+  expect tab.attribute(css("a.venue-{venue}"), "href") == "?hotel={venue}&night={number}"
+  tab.click("Close")
+  said
+}
+
 pub fn spot(title: Str) -> Text { css("[data-spot='{title}']") }
 
 // What the page says is at each of these spots.
@@ -66,11 +95,23 @@ pub fn house(tab: BrowserTab, numbers: [Int]) {
 
 pub const true_rooms = [201, 202, 204, 101, 102, 103]
 
+// Gives the guests of The Two Slippers, night 1, their true rooms, and leaves 103 blank.
+pub fn house_slippers(tab: BrowserTab) {
+  for (number, initial) in [(101, "j"), (102, "g"), (104, "h"), (105, "f"), (106, "c")] {
+    type_on(tab, "Room {number}", initial)
+  }
+}
+
 pub fn solve(tab: BrowserTab, night: Puzzle) {
   for room, sleeper in night.solution {
     guest = sleeper else continue
     tab.press_in(spot("Room {night.clues.hotel.rooms[room].number}"), guest.initial())
   }
+}
+
+// Deals the queue of the "Street" or of a landing, by a split such as "2 left, 1 right".
+pub fn deal(tab: BrowserTab, queue: Str, split: Str) {
+  for label in ["Send the {queue} queue back up", split, "Pencil it in"] { tab.click(label) }
 }
 
 pub fn run_drill(tab: BrowserTab) {

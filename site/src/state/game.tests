@@ -1,10 +1,13 @@
 import test_tabs { BrowserTab, css, open_tab }
-import ../playing { house, marks, place, rub_out_everything, run_drill, seagull, tick, true_rooms }
+import ../playing {
+  choose_another_night, house, marks, note, place, rub_out_everything, run_drill, seagull, spot,
+  tick, ticked, true_rooms,
+}
 
 with test_tabs
 
 // Who's in room 201, and then which statements are ticked.
-fn kept(tab: BrowserTab) -> Text { "{marks(tab, "Room", [201])} {playing.ticked(tab)}" }
+fn kept(tab: BrowserTab) -> Text { "{marks(tab, "Room", [201])} {ticked(tab)}" }
 
 test "rubbing out everything asks first, takes the ticks too, and is one step to undo" {
   set_time_limit(120s)
@@ -30,11 +33,11 @@ test "ticks alone can be rubbed out, and each Undo brings back those of its own 
   rub_out_everything(tab)
   for (step, left) in [("Undo", "[2 3]"), ("Undo", "[1 2 3]"), ("Redo", "[3]"), ("Redo", "[]")] {
     tab.click(step)
-    expect playing.ticked(tab) == left
+    expect ticked(tab) == left
   }
 
   tab.reload()
-  expect playing.ticked(tab) == "[]"
+  expect ticked(tab) == "[]"
 }
 
 test "Undo and Redo leave the ticks that were made since, in any tab" {
@@ -88,7 +91,7 @@ test "rubbing out the same tick twice is two steps, and a move that changes noth
     rub_out_everything(tab)
   }
 
-  tab.press_in(playing.spot("Room 201"), "delete")
+  tab.press_in(spot("Room 201"), "delete")
   for is_last in [false, true] {
     tab.click("Undo")
     expect kept(tab) == "blank [1]" and tab.is_disabled("Undo") == is_last
@@ -99,7 +102,7 @@ test "rubbing out the same tick twice is two steps, and a move that changes noth
 test "rubbing out everything leaves the stamp, and other nights" {
   set_time_limit(120s)
   tab = open_tab("/?hotel=seagull&night=7")
-  tab.press_in(playing.spot("Room 201"), "d")
+  tab.press_in(spot("Room 201"), "d")
   tick(tab, 2)
   tab.visit(seagull)
   house(tab, true_rooms)
@@ -116,27 +119,26 @@ test "a question that's left by Back rubs out neither night" {
   set_time_limit(120s)
   tab = open_tab(seagull)
   tick(tab, 1)
-  tab.click("Hotels")
-  tab.click("Another night here")
+  choose_another_night(tab)
   tick(tab, 2)
   tab.click("Rub out everything")
   tab.back()
-  expect playing.ticked(tab) == "[1]" and tab.count(css("dialog")) == 0
+  expect ticked(tab) == "[1]" and tab.count(css("dialog")) == 0
   tab.forward()
-  expect playing.ticked(tab) == "[2]"
+  expect ticked(tab) == "[2]"
 }
 
 test "rubbing out everything takes hidden notes too, and one Undo brings all back" {
   set_time_limit(120s)
   tab = open_tab(seagull)
-  playing.note(tab, "Room 201", "h")
+  note(tab, "Room 201", "h")
   place(tab, "Dev", "Room 201")
   tick(tab, 1)
   rub_out_everything(tab)
   expect kept(tab) == "blank []" and tab.is_disabled("Rub out everything")
   tab.click("Undo")
   expect kept(tab) == "Dev [1]"
-  tab.press_in(playing.spot("Room 201"), "delete")
+  tab.press_in(spot("Room 201"), "delete")
   expect kept(tab) == "blank, maybe Hana [1]"
 }
 
@@ -144,7 +146,7 @@ test "rubbing out everything is saved, notes and all, and so is undoing it" {
   set_time_limit(120s)
   tab = open_tab(seagull)
   place(tab, "Dev", "Room 201")
-  playing.note(tab, "Room 202", "h")
+  note(tab, "Room 202", "h")
   rub_out_everything(tab)
   is_undone = each(false, true)
   if is_undone { tab.click("Undo") }

@@ -1,5 +1,7 @@
 import test_tabs { css, open_tab }
-import ../playing { is_noting, marks, note, place, reads, seagull, spot, status, type_on }
+import ../playing {
+  choose_another_night, deal, is_noting, marks, note, place, reads, seagull, spot, status, type_on,
+}
 
 with test_tabs
 
@@ -100,8 +102,7 @@ test "noting is switched with a guest in hand, and is off when a night opens" {
   expect marks(tab, "Room", [203]) == "Edith"
 
   tab.click("Notes")
-  tab.click("Hotels")
-  tab.click("Another night here")
+  choose_another_night(tab)
   expect not is_noting(tab)
 }
 
@@ -111,10 +112,7 @@ test "a deal ignores notes, and keeps them" {
   note(tab, "Room 203", "ee")
   note(tab, "Room 204", "e")
   for at, key in ["e", "h", "d", "x", "x"] { type_on(tab, "Rose Landing {at + 1}", key) }
-  for label in ["Send the Rose Landing queue back up", "2 left, 1 right", "Pencil it in"] {
-    tab.click(label)
-  }
-
+  deal(tab, "Rose Landing", "2 left, 1 right")
   expect marks(tab, "Room", [201, 202, 203, 204, 205]) == "Dev Hana Edith blank blank"
   tab.click(spot("Room 203"))
   tab.click("Rub out")

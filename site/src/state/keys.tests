@@ -1,5 +1,5 @@
 import test_tabs { open_tab }
-import ../playing { marks, place, rooms, seagull, spot }
+import ../playing { is_noting, marks, place, rooms, seagull, spot }
 
 with test_tabs
 
@@ -46,5 +46,5 @@ test "holding N down switches noting once" {
   tab.key_down("n")
   tab.key_repeat("n")
   tab.key_up("n")
-  expect playing.is_noting(tab)
+  expect is_noting(tab)
 }

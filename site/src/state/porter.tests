@@ -1,5 +1,5 @@
 import test_tabs { BrowserTab, css, open_tab }
-import ../playing { house, marks, note, place, reads, seagull, spot, status, true_rooms }
+import ../playing { house, marks, note, place, reads, seagull, spot, status, true_rooms, type_on }
 import ../rules/setter
 import ../rules/spots
 
@@ -219,7 +219,7 @@ test "a spot stops glowing once its wrong note is gone or hidden, and a hidden o
     ("Room 201", "e", "blank, maybe Kofi, not Edith"),
   )
 
-  playing.type_on(tab, title, letters)
+  type_on(tab, title, letters)
   expect glowing(tab) == ["Room 205"]
   expect status(tab) == "The porter coughs: a note on the glowing spot can't be right."
   tab.click("Rub out")
@@ -297,7 +297,7 @@ test "with every kind of hint, a screen reader is told of just what glows" {
     if sleeper is none { note(tab, Spot.room(room).title(answer.clues), "xx") }
   }
 
-  playing.type_on(tab, "Rose Landing 1", "x")
+  type_on(tab, "Rose Landing 1", "x")
   var statement_counts = Set<Int>()
   for button in ["Rub out", "Rub out", "Show me", "Show me", "Show me", "Show me"] {
     tab.click("Ask the porter")

@@ -1,5 +1,5 @@
 import test_tabs { css, open_blank_tab, wait }
-import ../playing { seagull, spot }
+import ../playing { choose_another_night, marks, seagull, spot }
 
 with test_tabs
 
@@ -22,7 +22,7 @@ test "whatever is being pressed when the night changes, letting go changes nothi
   // Ada is fourth in the street, and is staying on both nights.
   tab = open_blank_tab()
   tab.visit(seagull)
-  for label in ["Hotels", "Another night here"] { tab.click(label) }
+  choose_another_night(tab)
   untouched = tab.screen()
   tab.back()
 
@@ -52,5 +52,5 @@ test "whatever is being pressed when the night changes, letting go changes nothi
 
   // The next press counts.
   tab.click(spot("Room 203"))
-  expect playing.marks(tab, "Room", [203]) == "vacant"
+  expect marks(tab, "Room", [203]) == "vacant"
 }

@@ -1,6 +1,7 @@
 import test_tabs { BrowserTab, css, open_blank_tab, open_tab }
 import ../playing {
-  Move, house, marks, note, open_with, place, reads, rooms, run_drill, seagull, spot, true_rooms,
+  Move, card, choose, house, is_noting, make_a_start, marks, note, open_with, place, reads, rooms,
+  rub_out_everything, run_drill, seagull, spot, status, ticked, true_rooms,
 }
 
 with test_tabs
@@ -40,49 +41,24 @@ test "two tabs on one night keep each other's marks, even after an undo" {
 }
 
 test "saved marks that don't belong in the puzzle are dropped" {
-  tab = open_blank_tab()
   saved_marks =
     `[[{"room":0},{"guest":"dev"}],[{"room":99},"nobody"],[{"room":1},{"guest":"lulu"}]]`
-  tab.store(
-    :local,
-    "roll-call",
-    `{"sheets":[[{"venue":"seagull","number":1},` + saved_marks + "]]}",
-  )
-  tab.visit(seagull)
+  tab = open_with(`{"sheets":[[{"venue":"seagull","number":1},` + saved_marks + "]]}", seagull)
   expect rooms(tab) == "blank Dev blank blank blank blank blank blank"
 }
 
 test "a register that was saved by the first release still reads the same" {
-  tab = open_blank_tab()
   night = `{"venue":"seagull","number":1}`
   saved_marks = `[[{"room":2},"nobody"],[{"queue":[0,1]},{"guest":"hana"}]]`
-  tab.store(
-    :local,
-    "roll-call",
-    `{"latest":`
-      + night
-      + `,"solved":[`
-      + night
-      + `],"sheets":[[`
-      + night
-      + ","
-      + saved_marks
-      + "]]}",
-  )
-  tab.visit("/")
+  sheets = "[[{night},{saved_marks}]]"
+  tab = open_with(`{"latest":` + night + `,"solved":[` + night + `],"sheets":` + sheets + "}", "/")
   expect tab.address() == seagull and tab.is_visible(css(".stamp"))
   expect marks(tab, "Room", [203]) == "vacant" and marks(tab, "Rose Landing", [2]) == "Hana"
 }
 
 test "saved marks can't put a listed guest, or nobody, in a smudge" {
-  tab = open_blank_tab()
   saved_marks = `[[{"queue":[1,2]},{"guest":"ada"}],[{"queue":[1,5]},"nobody"],[{"queue":[1,9]},"nobody"],[{"room":2},"nobody"]]`
-  tab.store(
-    :local,
-    "roll-call",
-    `{"sheets":[[{"venue":"seagull","number":1},` + saved_marks + "]]}",
-  )
-  tab.visit(seagull)
+  tab = open_with(`{"sheets":[[{"venue":"seagull","number":1},` + saved_marks + "]]}", seagull)
   expect marks(tab, "Street", [3, 6]) == "blank blank" and marks(tab, "Room", [203]) == "vacant"
 }
 
@@ -157,7 +133,7 @@ test "a tab that missed another's save doesn't write over it" {
 test "however a tab that missed a save changes its marks, both tabs' work is shown and kept" {
   set_time_limit(120s)
   tab = open_tab(seagull)
-  playing.make_a_start(tab)
+  make_a_start(tab)
   behind_its_back(tab, other => {
     other.press_in(spot("Room 202"), "h")
     other.press_in(spot("Room 205"), "x")
@@ -367,11 +343,11 @@ test "hidden notes outlast a reload, and show again when the mark goes" {
   tab.click("Notes")
   for (title, key) in [("Room 203", "e"), ("Room 204", "k")] {
     tab.press_in(spot(title), key)
-    expect playing.status(tab) == "That note would be hidden, since Room 204 is marked “Edith”."
+    expect status(tab) == "That note would be hidden, since Room 204 is marked “Edith”."
   }
 
   tab.reload()
-  expect not playing.is_noting(tab)
+  expect not is_noting(tab)
   tab.press_in(spot("Room 204"), "delete")
   expect reads(tab, "Room 202") == "Room 202: blank, maybe Edith, maybe Hana"
   expect reads(tab, "Room 203") == "Room 203: blank"
@@ -387,17 +363,15 @@ test "two tabs share notes, which can be rubbed out and brought back, and begin 
   both = "blank, maybe vacant blank, not vacant"
   for tab in [one, two] { expect marks(tab, "Room", [201, 202]) == both }
   expect one.is_disabled("Undo")
-  playing.rub_out_everything(one)
+  rub_out_everything(one)
   for tab in [one, two] { expect marks(tab, "Room", [201, 202]) == "blank blank" }
   one.click("Undo")
   for tab in [one, two] { expect marks(tab, "Room", [201, 202]) == both }
 
-  one.click("Hotels")
-  one.click(css("a.venue-slippers"))
+  choose(one, "slippers")
   one.reload()
-  one.click("Hotels")
-  expect one.texts(css("a.venue-seagull .night")) == ["Night 3, begun"]
-  one.click(css("a.venue-seagull"))
+  expect card(one, "seagull") == "Night 3, begun"
+  choose(one, "seagull")
   expect marks(one, "Room", [201, 202]) == both
 }
 
@@ -422,7 +396,7 @@ test "no change to the marks touches a note, in this tab or in one that it hasn'
   set_time_limit(120s)
   tab = open_tab(seagull)
   for title in ["Room 201", "Room 203", "Room 101", "Rose Landing 1"] { note(tab, title, "e") }
-  playing.make_a_start(tab)
+  make_a_start(tab)
   behind_its_back(tab, other => note(other, "Room 205", "x"))
   before = stored_register(tab)?.notes
   moves = Move.all.filter(it => it != :clear)
@@ -470,7 +444,7 @@ test "saved notes that don't belong in the puzzle are dropped" {
 test "a save from just before notes opens with all that it holds" {
   earlier = save_of(sound_parts.filter(part => not part.starts_with(`"notes"`)))
   tab = open_with(earlier, "/")
-  expect marks(tab, "Room", [103]) == "vacant" and playing.ticked(tab) == "[1]"
+  expect marks(tab, "Room", [103]) == "vacant" and ticked(tab) == "[1]"
   expect tallies(tab) == ["2 solved"] and not tab.is_visible(notice)
   expect stored_register(tab) == json.decode<Register>(earlier)
 }

@@ -1,5 +1,5 @@
-import test_tabs { BrowserTab, css }
-import ../playing { house, open_with, run_drill, true_rooms }
+import test_tabs { BrowserTab }
+import ../playing { choose, choose_another_night, house, open_with, run_drill, true_rooms }
 
 with test_tabs
 
@@ -18,8 +18,8 @@ fn Route.follow(self, tab: BrowserTab) {
   match self {
     :address => tab.visit(@reaches)
     :address_without_a_night => tab.visit("/?hotel=gables")
-    :card => for target in ["Hotels", css("a.venue-nightcap")] { tab.click(target) }
-    :another_night => for label in ["Hotels", "Another night here"] { tab.click(label) }
+    :card => choose(tab, "nightcap")
+    :another_night => choose_another_night(tab)
     :stay => tab.click("Stay another night")
     :onward => tab.click("On to Hotel Marmalade")
     :back => tab.back()
@@ -30,7 +30,7 @@ fn Route.follow(self, tab: BrowserTab) {
 test "however a night is opened, it's remembered, and the saved work isn't written" {
   set_time_limit(120s)
   tab = open_with("\{}", "/")
-  for target in ["Hotels", css("a.venue-seagull")] { tab.click(target) }
+  choose(tab, "seagull")
   house(tab, true_rooms)
   run_drill(tab)
 

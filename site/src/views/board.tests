@@ -1,5 +1,5 @@
 import test_tabs { css, open_tab }
-import ../playing { marks, place, rooms, seagull, spot, status }
+import ../playing { marks, place, rooms, rub_out_everything, seagull, spot, status }
 
 with test_tabs
 
@@ -62,7 +62,7 @@ test "rubbing out everything can be undone" {
   expect tab.is_disabled("Undo") and tab.is_disabled("Rub out everything")
   place(tab, "Dev", "Room 201")
   place(tab, "Hana", "Room 202")
-  playing.rub_out_everything(tab)
+  rub_out_everything(tab)
   expect marks(tab, "Room", [201, 202]) == "blank blank"
   tab.click("Undo")
   tab.click("Undo")

@@ -1,5 +1,5 @@
 import test_tabs { BrowserTab, css, open_blank_tab, open_tab, wait }
-import ../playing { marks, seagull, spot }
+import ../playing { choose, house_slippers, marks, run_drill, seagull, spot, status }
 
 with test_tabs
 
@@ -39,11 +39,8 @@ test "a touch that's interrupted puts the guest back" {
 // Fills The Two Slippers rightly, and goes on to The Seagull.
 fn leave_slippers_filled(tab: BrowserTab) {
   tab.visit("/?hotel=slippers&night=1")
-  for (number, initial) in [(101, "j"), (102, "g"), (104, "h"), (105, "f"), (106, "c")] {
-    tab.press_in(spot("Room {number}"), initial)
-  }
-
-  for target in ["Hotels", css("a.venue-seagull")] { tab.click(target) }
+  house_slippers(tab)
+  choose(tab, "seagull")
 }
 
 test "a guest who's held while the night changes isn't carried into it" {
@@ -63,6 +60,6 @@ test "a guest who's held while the night changes isn't carried into it" {
   tab.pointer_up()
   expect marks(tab, "Room", [101, 102, 103, 104, 105, 106]) == "June Gus blank Hana Felix Cleo"
   expect not tab.is_visible("Never mind")
-  playing.run_drill(tab)
-  expect playing.status(tab).starts_with("All present and correct!")
+  run_drill(tab)
+  expect status(tab).starts_with("All present and correct!")
 }

@@ -1,5 +1,7 @@
 import test_tabs { css, open_blank_tab, open_tab }
-import ../playing { Move, house, place, seagull, spot, status, true_rooms }
+import ../playing {
+  Move, house, make_a_start, marks, place, rub_out_everything, seagull, spot, status, true_rooms,
+}
 
 with test_tabs
 
@@ -7,7 +9,7 @@ test "the porter doesn't go on approving a plan that has been rubbed out" {
   tab = open_tab(seagull)
   house(tab, true_rooms)
   tab.click("Ask the porter")
-  playing.rub_out_everything(tab)
+  rub_out_everything(tab)
   expect status(tab).starts_with("Pick a guest")
 }
 
@@ -23,7 +25,7 @@ test "a guest can't be rubbed out of a room that another tab has given to someon
 test "however the marks change, the desk then says what it would of a fresh visit" {
   set_time_limit(120s)
   tab = open_tab(seagull)
-  playing.make_a_start(tab)
+  make_a_start(tab)
   tab.click(spot("Street 3"))
   expect status(tab).starts_with("Somebody stood there.")
 
@@ -58,11 +60,11 @@ test "each refusal is given in the same words with either kind of hint, and the 
 test "Undo and Redo stay in reach while a guest is in hand or a hint shows" {
   set_time_limit(120s)
   tab = open_tab(seagull)
-  playing.make_a_start(tab)
+  make_a_start(tab)
   tab.click(each("Unlisted: Hana", "Ask the porter"))
   (step, left) = each(("Undo", "blank blank"), ("Redo", "Dev Kofi"))
   tab.click(step)
-  expect playing.marks(tab, "Room", [201, 101]) == left
+  expect marks(tab, "Room", [201, 101]) == left
 }
 
 test "the bar's buttons share a line, and Notes keeps its place, whatever the bar shows" {

@@ -1,5 +1,8 @@
 import test_tabs { BrowserTab, css, open_tab, wait }
-import ../playing { house, marks, place, run_drill, seagull, spot, status, true_rooms }
+import ../playing {
+  card, choose, choose_another_night, house, marks, open_with, place, rub_out_everything, run_drill,
+  seagull, spot, status, tick, ticked, true_rooms,
+}
 
 with test_tabs
 
@@ -8,8 +11,7 @@ test "leaving for another hotel takes nothing along, and Back finds the marks ag
   place(tab, "Kofi", "Room 101")
   tab.click("Ask the porter")
   tab.click(spot("Street 1"))
-  tab.click("Hotels")
-  tab.click(css("a.venue-slippers"))
+  choose(tab, "slippers")
   expect tab.texts(css("h2")) == ["The Two Slippers, night 1"]
   expect status(tab).starts_with("Pick a guest") and tab.is_disabled("Undo")
   tab.back()
@@ -30,14 +32,13 @@ test "a solved night is counted once, and isn't offered again" {
   expect tab.texts(css(".listing.venue-seagull small")) == ["8 rooms, 2 vacant"]
   tab.click(css("a.venue-seagull"))
   expect tab.texts(css("h2")) == ["The Seagull, night 2"]
-  tab.click("Hotels")
-  tab.click("Another night here")
+  choose_another_night(tab)
   expect tab.texts(css("h2")) == ["The Seagull, night 3"]
 }
 
 test "the night after a hotel's last is its first" {
   tab = open_tab("/?hotel=slippers&night=999999")
-  for label in ["Hotels", "Another night here"] { tab.click(label) }
+  choose_another_night(tab)
   expect tab.texts(css("h2")) == ["The Two Slippers, night 1"]
 }
 
@@ -46,25 +47,9 @@ test "leaving in the middle of a winning replay doesn't stamp the next night" {
   tab.set_frame_rate(5)
   house(tab, true_rooms)
   tab.click("Sound the alarm")
-  tab.click("Hotels")
-  tab.click("Another night here")
+  choose_another_night(tab)
   wait(15s)
   expect status(tab).starts_with("Pick a guest") and not tab.is_visible(css(".stamp"))
-}
-
-// What a hotel's card says of its night, having checked that its link agrees.
-fn card(tab: BrowserTab, venue: Str) -> Text {
-  tab.click("Hotels")
-  said = tab.texts(css("a.venue-{venue} .night")).join("")
-  number = said.replace("Night ", "").cut(',').0
-  expect tab.attribute(css("a.venue-{venue}"), "href") == "?hotel={venue}&night={number}"
-  tab.click("Close")
-  said
-}
-
-fn choose(tab: BrowserTab, venue: Str) {
-  tab.click("Hotels")
-  tab.click(css("a.venue-{venue}"))
 }
 
 test "a hotel reopens at the begun night that was changed last" {
@@ -102,7 +87,7 @@ test "a tick or an Undo counts as a change, but a visit or a press that does not
   (two, five) = (open_tab("/?hotel=slippers&night=2"), open_tab("/?hotel=slippers&night=5"))
   onlooker = open_tab(seagull)
   for title in ["Room 101", "Room 102"] { two.click(spot(title)) }
-  playing.tick(five, 1)
+  tick(five, 1)
   expect card(onlooker, "slippers") == "Night 5, begun"
     and card(two, "slippers") == "Night 2, begun"
   two.click("Undo")
@@ -112,9 +97,9 @@ test "a tick or an Undo counts as a change, but a visit or a press that does not
   expect card(onlooker, "slippers") == "Night 2, begun"
 
   // A night with nothing left on it is no longer begun.
-  playing.rub_out_everything(two)
+  rub_out_everything(two)
   expect card(onlooker, "slippers") == "Night 5, begun"
-  playing.tick(five, 1)
+  tick(five, 1)
   expect card(onlooker, "slippers") == "Night 1"
 }
 
@@ -123,7 +108,7 @@ const older_save = `{"latest":{"venue":"marmalade","number":6},"solved":[{"venue
 
 test "an older save reopens at its lowest begun night, by the card or the link after a win" {
   set_time_limit(120s)
-  tab = playing.open_with(older_save, seagull)
+  tab = open_with(older_save, seagull)
   tab.click("Hotels")
   expect tab.texts(css(".night"))
     == ["Night 1", "Night 1", "Night 1", "Night 4, begun", "Night 1", "Night 1", "Night 1"]
@@ -132,11 +117,11 @@ test "an older save reopens at its lowest begun night, by the card or the link a
   house(tab, true_rooms)
   run_drill(tab)
   tab.click("On to Hotel Marmalade")
-  expect tab.address() == "/?hotel=marmalade&night=4" and playing.ticked(tab) == "[2]"
+  expect tab.address() == "/?hotel=marmalade&night=4" and ticked(tab) == "[2]"
 
   // A change that's known of is later than all those that aren't.
   tab.visit("/?hotel=marmalade&night=9")
-  playing.tick(tab, 1)
+  tick(tab, 1)
   tab.visit("/?hotel=marmalade&night=none")
   expect tab.address() == "/?hotel=marmalade&night=9"
 }
@@ -147,7 +132,7 @@ fn open_directory(is_crowded: Bool, width: Int) -> BrowserTab {
   solved = names.map(name => name + "1}").join(",")
   ticks = names.map(name => "[" + name + "999999},[0]]").join(",")
   save = `{"solved":[` + solved + `],"ticks":[` + ticks + "]}"
-  tab = if is_crowded { playing.open_with(save, "/") } else { open_tab("/") }
+  tab = if is_crowded { open_with(save, "/") } else { open_tab("/") }
   tab.resize(width, 800)
   tab.click("Hotels")
   expect tab.count(css(".tally")) == if is_crowded { 7 } else { 0 }

@@ -1,5 +1,5 @@
 import test_tabs { BrowserTab, css, open_tab }
-import ../playing { house, run_drill, seagull, true_rooms }
+import ../playing { house, run_drill, seagull, solve, status, true_rooms, type_on }
 import ../rules/setter
 import ../rules/venues { Venue }
 
@@ -10,11 +10,11 @@ test "the round's last hotel offers another night, and no hotel to go on to" {
   tab = open_tab("/?hotel=insomnia&night=1")
   initials = "kajdefgbci"
   for at, number in [102, 103, 202, 203, 302, 303, 401, 402, 403, 404] {
-    playing.type_on(tab, "Room {number}", initials[at..at + 1])
+    type_on(tab, "Room {number}", initials[at..at + 1])
   }
 
   run_drill(tab)
-  expect playing.status(tab).starts_with("All present and correct!")
+  expect status(tab).starts_with("All present and correct!")
   expect tab.is_visible(css(".stamp")) and tab.texts(css(".onward a")) == ["Stay another night"]
   tab.click("Stay another night")
   expect tab.texts(css("h2")) == ["Grand Insomnia, night 2"]
@@ -37,7 +37,7 @@ test "in any window, the links to more puzzles cover nothing of the result" {
   set_time_limit(120s)
   venue = Venue.all[each(0..Venue.all.size)]
   tab = open_tab("/?hotel={venue.name}&night=1")
-  playing.solve(tab, setter.set(venue, 1))
+  solve(tab, setter.set(venue, 1))
   run_drill(tab)
   for (width, height) in [(320, 600), (390, 800), (800, 360), (1000, 450), (1280, 800)] {
     tab.resize(width, height)

@@ -1,17 +1,9 @@
-import test_tabs { BrowserTab, css, open_blank_tab, open_tab }
-import ../playing { note, reads, seagull, spot, type_on }
+import test_tabs { BrowserTab, css, open_tab }
+import ../playing { note, on_phone, reads, seagull, spot, type_on }
 
 with test_tabs
 
 fn drawn(title: Str, part: Str) -> Text { css("[data-notes='{title}'] {part}") }
-
-fn on_phone(address: Str) -> BrowserTab {
-  tab = open_blank_tab()
-  tab.add_touch_screen()
-  tab.resize(390, 800)
-  tab.visit(address)
-  tab
-}
 
 fn stays_inside(tab: BrowserTab, title: Str) -> Bool {
   frame = tab.bounding_box(spot(title))

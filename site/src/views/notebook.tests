@@ -1,5 +1,8 @@
 import test_tabs { BrowserTab, css, open_tab }
-import ../playing { spot, status }
+import ../playing {
+  choose_another_night, house, house_slippers, marks, rooms, run_drill, seagull, spot, status, tick,
+  true_rooms,
+}
 
 with test_tabs
 
@@ -14,17 +17,18 @@ test "the first puzzle can be solved from what the page says" {
 
   // The right has the first, third and fifth. Gus is between June and the vacancy, and ahead of
   // her.
-  for at, key in ["j", "g", "x", "h", "f", "c"] { tab.press_in(spot("Room {101 + at}"), key) }
-  playing.run_drill(tab)
+  house_slippers(tab)
+  tab.press_in(spot("Room 103"), "x")
+  run_drill(tab)
   expect status(tab).starts_with("All present and correct!")
 }
 
 test "a statement stays ticked off through a replay" {
-  tab = open_tab(playing.seagull)
+  tab = open_tab(seagull)
   statement = "Dev: I was last in the queue on the Rose Landing."
   tab.click(statement)
-  playing.house(tab, playing.true_rooms)
-  playing.run_drill(tab)
+  house(tab, true_rooms)
+  run_drill(tab)
   tab.click("Back to the plan")
   expect tab.is_checked(statement)
 }
@@ -48,7 +52,7 @@ test "the fire notice gives the rules that the drill follows" {
 }
 
 test "a statement stays ticked off through a reload" {
-  tab = open_tab(playing.seagull)
+  tab = open_tab(seagull)
   statement = "Dev: I was last in the queue on the Rose Landing."
   tab.click(statement)
   tab.reload()
@@ -58,9 +62,9 @@ test "a statement stays ticked off through a reload" {
 // All that a player can make on a night's page.
 fn handiwork(tab: BrowserTab) -> List<Text> {
   [
-    playing.rooms(tab),
-    playing.marks(tab, "Rose Landing", [1, 2, 3, 4, 5]),
-    playing.marks(tab, "Street", [1, 2, 3, 4, 5, 6]),
+    rooms(tab),
+    marks(tab, "Rose Landing", [1, 2, 3, 4, 5]),
+    marks(tab, "Street", [1, 2, 3, 4, 5, 6]),
     tab.texts(css(".statements label:has(:checked) p")).join(" "),
   ]
 }
@@ -69,15 +73,14 @@ test "all that a player makes stays with its own night, however they leave and c
   set_time_limit(120s)
   tab = open_tab("/?hotel=seagull&night=2")
   untouched = handiwork(tab)
-  tab.visit(playing.seagull)
+  tab.visit(seagull)
   for title in ["Room 202", "Rose Landing 2", "Street 3"] { tab.press_in(spot(title), "h") }
   for title in ["Room 203", "Rose Landing 5"] { tab.press_in(spot(title), "x") }
-  for row in [1, 2, 3, 1] { playing.tick(tab, row) }
+  for row in [1, 2, 3, 1] { tick(tab, row) }
   expect tab.texts(css(".statements label:has(:checked) b")) == ["Dev:", "Edith:"]
   made = handiwork(tab)
 
-  tab.click("Hotels")
-  tab.click("Another night here")
+  choose_another_night(tab)
   expect handiwork(tab) == untouched
   tab.back()
   expect handiwork(tab) == made

@@ -1,14 +1,7 @@
-import test_tabs { BrowserTab, css, open_blank_tab }
+import test_tabs { BrowserTab, css }
+import ../playing { choose, on_phone }
 
 with test_tabs
-
-fn on_phone(venue: Str) -> BrowserTab {
-  tab = open_blank_tab()
-  tab.add_touch_screen()
-  tab.resize(390, 800)
-  tab.visit("/?hotel={venue}&night=1")
-  tab
-}
 
 fn cues(tab: BrowserTab) -> (Bool, Bool) {
   (tab.is_visible(css(".cue.left")), tab.is_visible(css(".cue.right")))
@@ -16,7 +9,7 @@ fn cues(tab: BrowserTab) -> (Bool, Bool) {
 
 test "a wide hotel has a cue at each side where more is hidden" {
   set_time_limit(120s)
-  tab = on_phone("insomnia")
+  tab = on_phone("/?hotel=insomnia&night=1")
   expect cues(tab) == (true, true)
   tab.scroll_by(css("#stage"), -2000.0, 0.0)
   expect cues(tab) == (false, true)
@@ -31,14 +24,13 @@ test "a wide hotel has a cue at each side where more is hidden" {
   tab.resize(390, 800)
   expect tab.bounding_box(css("#scene")).x < -250.0 and cues(tab) == (true, false)
 
-  tab.click("Hotels")
-  tab.click(css("a.venue-slippers"))
+  choose(tab, "slippers")
   expect cues(tab) == (false, false)
 }
 
 test "a finger on a cue presses the door that's under it" {
   set_time_limit(120s)
-  tab = on_phone("insomnia")
+  tab = on_phone("/?hotel=insomnia&night=1")
   for side in ["left", "right"] {
     cue = tab.bounding_box(css(".cue.{side}"))
     middle = cue.x + cue.width / 2.0

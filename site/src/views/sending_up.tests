@@ -1,5 +1,5 @@
 import test_tabs { BrowserTab, css, open_tab }
-import ../playing { marks, place, rooms, seagull, spot }
+import ../playing { deal, marks, place, rooms, seagull, spot }
 
 with test_tabs
 
@@ -27,9 +27,7 @@ test "guests step over a vacancy, unless they need its room" {
     tab.click(spot(title))
   }
 
-  tab.click("Send the Rose Landing queue back up")
-  tab.click("2 left, 1 right")
-  tab.click("Pencil it in")
+  deal(tab, "Rose Landing", "2 left, 1 right")
   expect rooms(tab) == "Dev Hana vacant Edith blank blank blank blank"
 }
 
@@ -47,9 +45,7 @@ test "dealing a smudge back leaves the guest who was already penciled in there" 
   tab = open_tab(seagull)
   place(tab, "Basil", "Room 103")
   place(tab, "Hana", "Rose Landing 2")
-  tab.click("Send the Street queue back up")
-  tab.click("3 left, 3 right")
-  tab.click("Pencil it in")
+  deal(tab, "Street", "3 left, 3 right")
   expect marks(tab, "Room", [101, 102, 103]) == "Kofi Ada Basil"
   expect marks(tab, "Rose Landing", [1, 2, 3]) == "Edith Hana Dev"
 }
@@ -57,9 +53,7 @@ test "dealing a smudge back leaves the guest who was already penciled in there" 
 test "a guest who needs one vacant room leaves the next one marked" {
   tab = open_tab(seagull)
   for title in ["Room 102", "Room 103"] { tab.click(spot(title)) }
-  tab.click("Send the Street queue back up")
-  tab.click("4 left, 2 right")
-  tab.click("Pencil it in")
+  deal(tab, "Street", "4 left, 2 right")
   expect marks(tab, "Room", [101, 102, 103]) == "Kofi Ada vacant"
 }
 
@@ -71,18 +65,12 @@ fn pencil_landing(tab: BrowserTab, initials: Str) {
   }
 }
 
-fn deal_landing(tab: BrowserTab, split: Str) {
-  tab.click("Send the Rose Landing queue back up")
-  tab.click(split)
-  tab.click("Pencil it in")
-}
-
 test "the true split leaves Edith in her room, whether or not she's on the landing" {
   set_time_limit(120s)
   tab = open_tab(seagull)
   pencil_landing(tab, each("ehd", " hd"))
   place(tab, "Edith", "Room 204")
-  deal_landing(tab, "2 left, 1 right")
+  deal(tab, "Rose Landing", "2 left, 1 right")
   expect marks(tab, "Room", [201, 202, 203, 204, 205]) == "Dev Hana blank Edith blank"
 }
 
@@ -97,7 +85,7 @@ test "a queue is dealt around a guest, unless it can't fit" {
   tab = open_tab(seagull)
   pencil_landing(tab, "ehd")
   place(tab, name, "Room {room}")
-  deal_landing(tab, "1 left, 2 right")
+  deal(tab, "Rose Landing", "1 left, 2 right")
   expect marks(tab, "Room", [201, 202, 203, 204, 205]) == dealt
 }
 

@@ -1,6 +1,9 @@
 import random
 import test_tabs { BrowserTab, css, open_blank_tab, open_tab, wait }
-import ../playing { marks, note, place, seagull, tick, type_on }
+import ../playing {
+  choose_another_night, house, marks, note, place, run_drill, seagull, spot, tick, true_rooms,
+  type_on,
+}
 
 with test_tabs
 
@@ -65,7 +68,7 @@ fn make_a_change(tab: BrowserTab, edit rng: random.Rng) {
     0 => type_on(tab, title, "x")
     1 => note(tab, title, "h")
     2 => tick(tab, 1)
-    3 => tab.press_in(playing.spot(title), "delete")
+    3 => tab.press_in(spot(title), "delete")
     else => tab.press("ctrl+z")
   }
 }
@@ -100,13 +103,13 @@ test "whatever happens to the storage, a tab's work is either saved or said not 
 test "a stamp can be unsaved too, but looking around leaves nothing to save" {
   set_time_limit(120s)
   tab = open_tab(seagull)
-  playing.house(tab, playing.true_rooms)
+  house(tab, true_rooms)
   tab.set_storage_full(true)
-  for label in ["Hotels", "Another night here"] { tab.click(label) }
-  tab.press_in(playing.spot("Room 101"), "delete")
+  choose_another_night(tab)
+  tab.press_in(spot("Room 101"), "delete")
   tab.back()
   expect not tab.is_visible(warning)
-  playing.run_drill(tab)
+  run_drill(tab)
   expect tab.is_visible(warning)
 }
 
