@@ -1,7 +1,7 @@
 // The Nightcap, played in the page.
 import test_tabs { BrowserTab, css, open_tab }
 import ./playing {
-  card, choose, deal, house_slippers, marks, note, reads, run_drill, seagull, spot, status,
+  card, choose, deal, house_slippers, note, reads, run_drill, seagull, shown, spot, status,
 }
 
 with test_tabs
@@ -32,7 +32,7 @@ test "guests reach the street by their rooms and the signs, whoever is put where
 
   tab = open_with_signs(number, side)
   for at, room in rooms_in_order { tab.press_in(spot("Room {room}"), initials[at..at + 1]) }
-  housed = marks(tab, "Room", rooms_in_order)
+  housed = shown(tab, "Room", rooms_in_order)
   run_drill(tab)
   expect tab.texts(css(".name")).join(" ").replace("✓ ", "").replace("✗ ", "") == housed
 }
@@ -41,7 +41,7 @@ test "the landing is dealt back to the two upper corridors, nearest rooms first"
   tab = open_with_signs(4, "left")
   for at, key in ["l", "a", "i", "x"] { tab.press_in(spot("Rose Landing {at + 1}"), key) }
   deal(tab, "Rose Landing", "2 left, 1 right")
-  expect marks(tab, "Room", [202, 203, 201, 204]) == "Lulu Ada Ivo blank"
+  expect shown(tab, "Room", [202, 203, 201, 204]) == "Lulu Ada Ivo blank"
 }
 
 test "the round leads from The Two Slippers, and the porter leads on to The Seagull" {

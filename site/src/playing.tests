@@ -47,8 +47,8 @@ pub fn card(tab: BrowserTab, venue: Str) -> Text {
 
 pub fn spot(title: Str) -> Text { css("[data-spot='{title}']") }
 
-// What the page says is at each of these spots.
-pub fn marks(tab: BrowserTab, row: Str, numbers: [Int]) -> Text {
+// What each of these spots shows, which is its mark, or else "blank" and any notes.
+pub fn shown(tab: BrowserTab, row: Str, numbers: [Int]) -> Text {
   numbers
     .map(number => tab.name_of(spot("{row} {number}")).replace("{row} {number}: ", ""))
     .join(" ")
@@ -68,7 +68,7 @@ pub fn type_on(tab: BrowserTab, title: Str, letters: Str) {
 pub fn note(tab: BrowserTab, title: Str, letters: Str) { type_on(tab, title, "n{letters}n") }
 
 pub fn rooms(tab: BrowserTab) -> Text {
-  marks(tab, "Room", [201, 202, 203, 204, 205, 101, 102, 103])
+  shown(tab, "Room", [201, 202, 203, 204, 205, 101, 102, 103])
 }
 
 pub fn status(tab: BrowserTab) -> Text { tab.texts(css(".desk [role=status]")).join("") }
@@ -127,6 +127,21 @@ pub fn tick(tab: BrowserTab, row: Int) { tab.click(checkbox(row)) }
 pub fn ticked(tab: BrowserTab) -> Text {
   rows = List.filled_by(tab.count(css(".statements li")), at => at + 1)
   "[{rows.filter(row => tab.is_checked(checkbox(row))).map(row => "{row}").join(" ")}]"
+}
+
+// All of the player's work that a night at The Seagull shows: each spot with a mark or a note, and
+// then the ticks, as in "Room 201: Dev; Street 3: blank, maybe Hana; ticks [1 3]".
+pub fn work(tab: BrowserTab) -> Text {
+  var titles = List<Text>()
+  for number in [201, 202, 203, 204, 205, 101, 102, 103] { titles.push("Room {number}") }
+  for place in 1..=5 { titles.push("Rose Landing {place}") }
+  for place in 1..=6 {
+    is_smudge = tab.count(css(".penciled[data-spot='Street {place}']")) == 1
+    if is_smudge { titles.push("Street {place}") }
+  }
+
+  written = titles.map(title => reads(tab, title)).filter(said => not said.ends_with(": blank"))
+  (written + ["ticks {ticked(tab)}"]).join("; ")
 }
 
 pub fn rub_out_everything(tab: BrowserTab) {

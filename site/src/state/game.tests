@@ -1,13 +1,10 @@
-import test_tabs { BrowserTab, css, open_tab }
+import test_tabs { css, open_tab }
 import ../playing {
-  choose_another_night, house, marks, note, place, rub_out_everything, run_drill, seagull, spot,
-  tick, ticked, true_rooms,
+  choose_another_night, house, note, place, rub_out_everything, run_drill, seagull, shown, spot,
+  tick, ticked, true_rooms, work,
 }
 
 with test_tabs
-
-// Who's in room 201, and then which statements are ticked.
-fn kept(tab: BrowserTab) -> Text { "{marks(tab, "Room", [201])} {ticked(tab)}" }
 
 test "rubbing out everything asks first, takes the ticks too, and is one step to undo" {
   set_time_limit(120s)
@@ -16,12 +13,12 @@ test "rubbing out everything asks first, takes the ticks too, and is one step to
   tick(tab, 1)
   tab.click("Rub out everything")
   if each(true, false) { tab.click("Cancel") } else { tab.press("escape") }
-  expect kept(tab) == "Dev [1]" and tab.count(css("dialog")) == 0
+  expect work(tab) == "Room 201: Dev; ticks [1]" and tab.count(css("dialog")) == 0
   rub_out_everything(tab)
-  expect kept(tab) == "blank []" and tab.is_disabled("Rub out everything")
+  expect work(tab) == "ticks []" and tab.is_disabled("Rub out everything")
   tab.click("Undo")
   tab.reload()
-  expect kept(tab) == "Dev [1]"
+  expect work(tab) == "Room 201: Dev; ticks [1]"
 }
 
 test "ticks alone can be rubbed out, and each Undo brings back those of its own step" {
@@ -46,14 +43,14 @@ test "Undo and Redo leave the ticks that were made since, in any tab" {
   place(tab, "Dev", "Room 201")
   tick(tab, 1)
   tab.click("Undo")
-  expect kept(tab) == "blank [1]"
+  expect work(tab) == "ticks [1]"
   tab.click("Redo")
   rub_out_everything(tab)
   tick(other, 3)
   tab.click("Undo")
-  expect kept(tab) == "Dev [1 3]" and kept(other) == "Dev [1 3]"
+  expect work(tab) == "Room 201: Dev; ticks [1 3]" and work(other) == "Room 201: Dev; ticks [1 3]"
   tab.click("Redo")
-  expect kept(tab) == "blank [3]" and kept(other) == "blank [3]"
+  expect work(tab) == "ticks [3]" and work(other) == "ticks [3]"
 }
 
 test "Undo and Redo change just the ticks that their own step rubbed out" {
@@ -61,15 +58,15 @@ test "Undo and Redo change just the ticks that their own step rubbed out" {
   tick(tab, 1)
   rub_out_everything(tab)
   tab.click("Undo")
-  expect kept(tab) == "blank [1]"
+  expect work(tab) == "ticks [1]"
   for row in [1, 2] { tick(tab, row) }
   tab.click("Redo")
-  expect kept(tab) == "blank [2]"
+  expect work(tab) == "ticks [2]"
   tab.click("Undo")
-  expect kept(tab) == "blank [1 2]"
+  expect work(tab) == "ticks [1 2]"
   place(tab, "Dev", "Room 201")
   for step in ["Undo", "Redo"] { tab.click(step) }
-  expect kept(tab) == "Dev [1 2]" and tab.is_disabled("Redo")
+  expect work(tab) == "Room 201: Dev; ticks [1 2]" and tab.is_disabled("Redo")
 }
 
 test "a mark that's made after rubbing out everything is undone and redone without its ticks" {
@@ -78,10 +75,10 @@ test "a mark that's made after rubbing out everything is undone and redone witho
   rub_out_everything(tab)
   place(tab, "Dev", "Room 201")
   tab.click("Undo")
-  expect kept(tab) == "blank []"
+  expect work(tab) == "ticks []"
   tick(tab, 1)
   tab.click("Redo")
-  expect kept(tab) == "Dev [1]"
+  expect work(tab) == "Room 201: Dev; ticks [1]"
 }
 
 test "rubbing out the same tick twice is two steps, and a move that changes nothing is none" {
@@ -94,7 +91,7 @@ test "rubbing out the same tick twice is two steps, and a move that changes noth
   tab.press_in(spot("Room 201"), "delete")
   for is_last in [false, true] {
     tab.click("Undo")
-    expect kept(tab) == "blank [1]" and tab.is_disabled("Undo") == is_last
+    expect work(tab) == "ticks [1]" and tab.is_disabled("Undo") == is_last
     tick(tab, 1)
   }
 }
@@ -110,9 +107,9 @@ test "rubbing out everything leaves the stamp, and other nights" {
   tab.click("Back to the plan")
   rub_out_everything(tab)
   tab.reload()
-  expect kept(tab) == "blank []" and tab.is_visible(css(".stamp"))
+  expect work(tab) == "ticks []" and tab.is_visible(css(".stamp"))
   tab.visit("/?hotel=seagull&night=7")
-  expect kept(tab) == "Dev [2]"
+  expect work(tab) == "Room 201: Dev; ticks [2]"
 }
 
 test "a question that's left by Back rubs out neither night" {
@@ -135,11 +132,11 @@ test "rubbing out everything takes hidden notes too, and one Undo brings all bac
   place(tab, "Dev", "Room 201")
   tick(tab, 1)
   rub_out_everything(tab)
-  expect kept(tab) == "blank []" and tab.is_disabled("Rub out everything")
+  expect work(tab) == "ticks []" and tab.is_disabled("Rub out everything")
   tab.click("Undo")
-  expect kept(tab) == "Dev [1]"
+  expect work(tab) == "Room 201: Dev; ticks [1]"
   tab.press_in(spot("Room 201"), "delete")
-  expect kept(tab) == "blank, maybe Hana [1]"
+  expect work(tab) == "Room 201: blank, maybe Hana; ticks [1]"
 }
 
 test "rubbing out everything is saved, notes and all, and so is undoing it" {
@@ -151,6 +148,6 @@ test "rubbing out everything is saved, notes and all, and so is undoing it" {
   is_undone = each(false, true)
   if is_undone { tab.click("Undo") }
   tab.reload()
-  expect marks(tab, "Room", [201, 202])
+  expect shown(tab, "Room", [201, 202])
     == if is_undone { "Dev blank, maybe Hana" } else { "blank blank" }
 }

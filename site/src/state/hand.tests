@@ -1,6 +1,6 @@
 import test_tabs { css, open_tab }
 import ../playing {
-  choose_another_night, deal, is_noting, marks, note, place, reads, seagull, spot, status, type_on,
+  choose_another_night, deal, is_noting, note, place, reads, seagull, shown, spot, status, type_on,
 }
 
 with test_tabs
@@ -71,11 +71,11 @@ test "while noting, a press, a drop or Delete on a mark leaves it, and the bar s
   tab.drag(spot("Room 201"), spot("Room 202"))
   tab.drag(spot("Street 1"), spot("Room 201"))
   tab.press_in(spot("Room 201"), "delete")
-  expect marks(tab, "Room", [201, 202, 203]) == "Dev blank vacant"
+  expect shown(tab, "Room", [201, 202, 203]) == "Dev blank vacant"
 
   // None of that was a step.
   tab.click("Undo")
-  expect marks(tab, "Room", [201, 202, 203]) == "Dev blank blank"
+  expect shown(tab, "Room", [201, 202, 203]) == "Dev blank blank"
 }
 
 test "dropping a dragged guest steps their note" {
@@ -84,7 +84,7 @@ test "dropping a dragged guest steps their note" {
   tab.click("Notes")
   for left in ["blank, maybe Hana", "blank, not Hana", "blank"] {
     tab.drag("Unlisted: Hana", spot("Room 202"))
-    expect marks(tab, "Room", [202]) == left and status(tab).starts_with("Notes are on.")
+    expect shown(tab, "Room", [202]) == left and status(tab).starts_with("Notes are on.")
   }
 }
 
@@ -99,7 +99,7 @@ test "noting is switched with a guest in hand, and is off when a night opens" {
   tab.click("Notes")
   expect not is_noting(tab) and not tab.is_visible(css(".desk.noting"))
   tab.click(spot("Room 203"))
-  expect marks(tab, "Room", [203]) == "Edith"
+  expect shown(tab, "Room", [203]) == "Edith"
 
   tab.click("Notes")
   choose_another_night(tab)
@@ -113,8 +113,8 @@ test "a deal ignores notes, and keeps them" {
   note(tab, "Room 204", "e")
   for at, key in ["e", "h", "d", "x", "x"] { type_on(tab, "Rose Landing {at + 1}", key) }
   deal(tab, "Rose Landing", "2 left, 1 right")
-  expect marks(tab, "Room", [201, 202, 203, 204, 205]) == "Dev Hana Edith blank blank"
+  expect shown(tab, "Room", [201, 202, 203, 204, 205]) == "Dev Hana Edith blank blank"
   tab.click(spot("Room 203"))
   tab.click("Rub out")
-  expect marks(tab, "Room", [203, 204]) == "blank, not Edith blank, maybe Edith"
+  expect shown(tab, "Room", [203, 204]) == "blank, not Edith blank, maybe Edith"
 }

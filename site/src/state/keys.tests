@@ -1,5 +1,5 @@
 import test_tabs { open_tab }
-import ../playing { is_noting, marks, place, rooms, seagull, spot }
+import ../playing { is_noting, place, rooms, seagull, shown, spot }
 
 with test_tabs
 
@@ -15,7 +15,7 @@ test "initials, X and the arrows fill in the plan" {
   tab.press("down")
   expect tab.is_focused(spot("Rose Landing 3"))
   tab.press("ctrl+z")
-  expect marks(tab, "Room", [204]) == "Kofi"
+  expect shown(tab, "Room", [204]) == "Kofi"
 }
 
 test "Escape and Undo each empty the hand" {
@@ -38,7 +38,7 @@ test "the arrows go left and up too, and stop at the edge" {
 test "the keys redo what was undone" {
   tab = open_tab(seagull)
   for key in ["d", "ctrl+z", "ctrl+shift+z"] { tab.press_in(spot("Room 201"), key) }
-  expect marks(tab, "Room", [201]) == "Dev"
+  expect shown(tab, "Room", [201]) == "Dev"
 }
 
 test "holding N down switches noting once" {

@@ -1,5 +1,5 @@
 import test_tabs { BrowserTab, css, open_tab }
-import ../playing { house, marks, note, place, reads, seagull, spot, status, true_rooms, type_on }
+import ../playing { house, note, place, reads, seagull, shown, spot, status, true_rooms, type_on }
 import ../rules/setter
 import ../rules/spots
 
@@ -31,8 +31,8 @@ test "a hint shows which statement settles which spots, and can be followed by h
   place(tab, "Dev", "Rose Landing 3")
   expect tab.count(css(".spot.hinted")) == 4
   tab.click("Show me")
-  expect marks(tab, "Rose Landing", [1, 2, 3, 4, 5]) == "Edith blank Dev nobody nobody"
-  expect marks(tab, "Room", [101, 102, 103]) == "Kofi Ada blank"
+  expect shown(tab, "Rose Landing", [1, 2, 3, 4, 5]) == "Edith blank Dev nobody nobody"
+  expect shown(tab, "Room", [101, 102, 103]) == "Kofi Ada blank"
   expect tab.count(css(".hinted")) == 0
 }
 
@@ -44,7 +44,7 @@ test "a mistake is pointed out first, and the porter leaves once it's mended" {
   expect status(tab) == "The porter coughs: the glowing spot can't be right."
   expect tab.name_of(css(".spot.hinted")) == "Room 204: vacant"
   tab.click(if each(true, false) { spot("Room 204") } else { "Rub out" })
-  expect marks(tab, "Room", [201, 204]) == "Dev blank" and tab.is_visible("Ask the porter")
+  expect shown(tab, "Room", [201, 204]) == "Dev blank" and tab.is_visible("Ask the porter")
 }
 
 test "the porter has no hint for a finished plan" {
@@ -167,8 +167,8 @@ test "the porter takes wrong marks first, then wrong notes, and then gives his u
   expect glowing(tab) == ["Room 204", "Room 205"]
   expect status(tab) == "The porter coughs: a note on each of the 2 glowing spots can't be right."
   tab.click("Rub out")
-  expect marks(tab, "Room", [102, 204]) == "blank, not Edith blank, not Kofi"
-  expect marks(tab, "Room", [205, 201]) == "blank blank, maybe Basil"
+  expect shown(tab, "Room", [102, 204]) == "blank, not Edith blank, not Kofi"
+  expect shown(tab, "Room", [205, 201]) == "blank blank, maybe Basil"
 
   tab.click("Ask the porter")
   expect glowing(tab) == ["Rose Landing 1"]
@@ -224,7 +224,7 @@ test "a spot stops glowing once its wrong note is gone or hidden, and a hidden o
   expect status(tab) == "The porter coughs: a note on the glowing spot can't be right."
   tab.click("Rub out")
   tab.press_in(spot(title), "delete")
-  expect marks(tab, "Room", [204, 205]) == "{left} blank"
+  expect shown(tab, "Room", [204, 205]) == "{left} blank"
 }
 
 test "the porter ignores a hidden note, and leaves when the last wrong one goes" {

@@ -1,5 +1,5 @@
 import test_tabs { css, open_blank_tab, wait }
-import ../playing { choose_another_night, marks, seagull, spot }
+import ../playing { choose_another_night, seagull, shown, spot }
 
 with test_tabs
 
@@ -52,5 +52,5 @@ test "whatever is being pressed when the night changes, letting go changes nothi
 
   // The next press counts.
   tab.click(spot("Room 203"))
-  expect marks(tab, "Room", [203]) == "vacant"
+  expect shown(tab, "Room", [203]) == "vacant"
 }

@@ -1,7 +1,7 @@
 import test_tabs { BrowserTab, css, open_blank_tab, open_tab }
 import ../playing {
-  Move, card, choose, house, is_noting, make_a_start, marks, note, open_with, place, reads, rooms,
-  rub_out_everything, run_drill, seagull, spot, status, ticked, true_rooms,
+  Move, card, choose, house, is_noting, make_a_start, note, open_with, place, reads, rooms,
+  rub_out_everything, run_drill, seagull, shown, spot, status, ticked, true_rooms,
 }
 
 with test_tabs
@@ -12,7 +12,7 @@ test "coming back picks up the same night, with its marks" {
   place(tab, "Hana", "Street 3")
   tab.close()
   again = open_tab("/")
-  expect marks(again, "Room", [201]) == "Dev" and marks(again, "Street", [3]) == "Hana"
+  expect shown(again, "Room", [201]) == "Dev" and shown(again, "Street", [3]) == "Hana"
 }
 
 test "a night is stamped only once a drill has come out right" {
@@ -36,7 +36,7 @@ test "two tabs on one night keep each other's marks, even after an undo" {
   place(one, "Edith", "Room 203")
   one.click("Undo")
   for tab in [one, two] {
-    expect marks(tab, "Room", [201, 202, 203]) == "Dev Hana blank"
+    expect shown(tab, "Room", [201, 202, 203]) == "Dev Hana blank"
   }
 }
 
@@ -53,13 +53,13 @@ test "a register that was saved by the first release still reads the same" {
   sheets = "[[{night},{saved_marks}]]"
   tab = open_with(`{"latest":` + night + `,"solved":[` + night + `],"sheets":` + sheets + "}", "/")
   expect tab.address() == seagull and tab.is_visible(css(".stamp"))
-  expect marks(tab, "Room", [203]) == "vacant" and marks(tab, "Rose Landing", [2]) == "Hana"
+  expect shown(tab, "Room", [203]) == "vacant" and shown(tab, "Rose Landing", [2]) == "Hana"
 }
 
 test "saved marks can't put a listed guest, or nobody, in a smudge" {
   saved_marks = `[[{"queue":[1,2]},{"guest":"ada"}],[{"queue":[1,5]},"nobody"],[{"queue":[1,9]},"nobody"],[{"room":2},"nobody"]]`
   tab = open_with(`{"sheets":[[{"venue":"seagull","number":1},` + saved_marks + "]]}", seagull)
-  expect marks(tab, "Street", [3, 6]) == "blank blank" and marks(tab, "Room", [203]) == "vacant"
+  expect shown(tab, "Street", [3, 6]) == "blank blank" and shown(tab, "Room", [203]) == "vacant"
 }
 
 test "two tabs on different nights keep their marks apart" {
@@ -68,8 +68,8 @@ test "two tabs on different nights keep their marks apart" {
   two.press_in(spot("Room 102"), "a")
   one.press_in(spot("Room 103"), "b")
   for tab in [one, two] { tab.reload() }
-  expect marks(one, "Room", [101, 102, 103]) == "Ada blank Basil"
-  expect marks(two, "Room", [101, 102, 103]) == "blank Ada blank"
+  expect shown(one, "Room", [101, 102, 103]) == "Ada blank Basil"
+  expect shown(two, "Room", [101, 102, 103]) == "blank Ada blank"
 }
 
 test "another tab's change to another night leaves this one's Undo" {
@@ -81,7 +81,7 @@ test "another tab's change to another night leaves this one's Undo" {
   one.click("Undo")
   for tab in [one, two] { tab.reload() }
   expect rooms(one) == "blank blank blank blank blank blank blank blank"
-  expect marks(two, "Room", [101]) == "vacant"
+  expect shown(two, "Room", [101]) == "vacant"
 }
 
 test "the night that was opened last comes from its own key, or else from an older save" {
@@ -127,7 +127,7 @@ test "a tab that missed another's save doesn't write over it" {
   behind_its_back(tab, other => place(other, "Hana", "Room 202"))
   place(tab, "Dev", "Room 201")
   tab.reload()
-  expect marks(tab, "Room", [201, 202]) == "Dev Hana"
+  expect shown(tab, "Room", [201, 202]) == "Dev Hana"
 }
 
 test "however a tab that missed a save changes its marks, both tabs' work is shown and kept" {
@@ -142,8 +142,8 @@ test "however a tab that missed a save changes its marks, both tabs' work is sho
   move = Move.all[each(0..Move.all.size)]
   move.make(tab)
   for _ in 0..2 {
-    expect marks(tab, "Room", [202, 205]) == "Hana vacant"
-    expect marks(tab, "Room", [201, 203, 101]) == move.leaves
+    expect shown(tab, "Room", [202, 205]) == "Hana vacant"
+    expect shown(tab, "Room", [201, 203, 101]) == move.leaves
     tab.reload()
   }
 }
@@ -152,10 +152,10 @@ test "a guest whom two tabs put in different rooms has just the later one" {
   tab = open_tab(seagull)
   behind_its_back(tab, other => other.press_in(spot("Room 202"), "d"))
   tab.press_in(spot("Room 201"), "d")
-  expect marks(tab, "Room", [201, 202]) == "Dev blank"
+  expect shown(tab, "Room", [201, 202]) == "Dev blank"
   tab.press("delete")
   tab.reload()
-  expect marks(tab, "Room", [201, 202]) == "blank blank"
+  expect shown(tab, "Room", [201, 202]) == "blank blank"
 }
 
 const notice = "Some of your saved work couldn't be read."
@@ -172,12 +172,12 @@ test "an unknown guest and an unknown hotel cost only their own nights" {
   set_time_limit(120s)
   damaged = `{"latest":{"venue":"seagull","number":1},"solved":[{"venue":"slippers","number":1},{"venue":"ritz","number":1}],"sheets":[[{"venue":"seagull","number":1},[[{"room":0},{"guest":"dev"}]]],[{"venue":"seagull","number":2},[[{"room":0},{"guest":"zed"}]]]]}`
   tab = open_with(damaged, seagull)
-  expect marks(tab, "Room", [202]) == "Dev" and tallies(tab) == ["1 solved"]
+  expect shown(tab, "Room", [202]) == "Dev" and tallies(tab) == ["1 solved"]
   expect tab.is_visible(notice)
 
   tab.click(spot("Room 203"))
   tab.reload()
-  expect marks(tab, "Room", [202, 203]) == "Dev vacant" and tallies(tab) == ["1 solved"]
+  expect shown(tab, "Room", [202, 203]) == "Dev vacant" and tallies(tab) == ["1 solved"]
   expect not tab.is_visible(notice)
   expect tab.stored(:local, "roll-call.unread") == damaged
   tab.visit("/?hotel=seagull&night=2")
@@ -230,7 +230,7 @@ test "bad entries of any kind, in any part of a save, cost no other night anythi
   set_time_limit(120s)
   damaged = save_with(bad_entries.join(","), each(1..sound_parts.size))
   tab = open_with(damaged, "/")
-  expect tab.address() == "/?hotel=slippers&night=2" and marks(tab, "Room", [103]) == "vacant"
+  expect tab.address() == "/?hotel=slippers&night=2" and shown(tab, "Room", [103]) == "vacant"
   expect tab.count(css(".statements :checked")) == 1 and tallies(tab) == ["2 solved"]
   expect stored_register(tab) == json.decode<Register>(save_of(sound_parts))
   expect tab.is_visible(notice) and tab.stored(:local, "roll-call.unread") == damaged
@@ -272,7 +272,7 @@ test "a bad entry that arrives while the page is open costs nothing else, heard 
   expect tab.count(css(".toast", showing: notice)) == 1
   expect tab.stored(:local, "roll-call.unread") == second
   tab.reload()
-  expect marks(tab, "Room", [101, 103]) == "vacant vacant" and tallies(tab) == ["2 solved"]
+  expect shown(tab, "Room", [101, 103]) == "vacant vacant" and tallies(tab) == ["2 solved"]
   expect not tab.is_visible(notice)
 }
 
@@ -300,7 +300,7 @@ test "what's rescued from a save can be played on while the storage is full" {
   tab.set_storage_full(false)
   tab.click(spot("Room 102"))
   tab.reload()
-  expect marks(tab, "Room", [101, 102, 103]) == "vacant vacant vacant"
+  expect shown(tab, "Room", [101, 102, 103]) == "vacant vacant vacant"
   expect tab.stored(:local, "roll-call.unread") == damaged
 }
 
@@ -361,18 +361,18 @@ test "two tabs share notes, which can be rubbed out and brought back, and begin 
   note(one, "Room 201", "x")
   note(two, "Room 202", "xx")
   both = "blank, maybe vacant blank, not vacant"
-  for tab in [one, two] { expect marks(tab, "Room", [201, 202]) == both }
+  for tab in [one, two] { expect shown(tab, "Room", [201, 202]) == both }
   expect one.is_disabled("Undo")
   rub_out_everything(one)
-  for tab in [one, two] { expect marks(tab, "Room", [201, 202]) == "blank blank" }
+  for tab in [one, two] { expect shown(tab, "Room", [201, 202]) == "blank blank" }
   one.click("Undo")
-  for tab in [one, two] { expect marks(tab, "Room", [201, 202]) == both }
+  for tab in [one, two] { expect shown(tab, "Room", [201, 202]) == both }
 
   choose(one, "slippers")
   one.reload()
   expect card(one, "seagull") == "Night 3, begun"
   choose(one, "seagull")
-  expect marks(one, "Room", [201, 202]) == both
+  expect shown(one, "Room", [201, 202]) == both
 }
 
 test "a tab that missed a save keeps the other's changes to notes, even on the same spot" {
@@ -387,7 +387,7 @@ test "a tab that missed a save keeps the other's changes to notes, even on the s
 
   note(tab, "Room 202", key)
   for _ in 0..2 {
-    expect marks(tab, "Room", [202]) == left
+    expect shown(tab, "Room", [202]) == left
     tab.reload()
   }
 }
@@ -402,7 +402,7 @@ test "no change to the marks touches a note, in this tab or in one that it hasn'
   moves = Move.all.filter(it => it != :clear)
   moves[each(0..moves.size)].make(tab)
   expect stored_register(tab)?.notes == before
-  expect marks(tab, "Room", [205]) == "blank, maybe vacant"
+  expect shown(tab, "Room", [205]) == "blank, maybe vacant"
 }
 
 test "a hotel reopens at the night whose notes were changed last, until they're gone" {
@@ -437,14 +437,14 @@ test "saved notes that don't belong in the puzzle are dropped" {
 
   written = topics.map(topic => "[{topic},\"maybe\"]").join(",")
   tab = open_with(`{"notes":[[{"venue":"seagull","number":1},[` + written + "]]]}", seagull)
-  expect marks(tab, "Room", [203]) == "blank, maybe Ada"
-  expect marks(tab, "Street", [1, 3]) == "Edith blank" and not tab.is_visible(notice)
+  expect shown(tab, "Room", [203]) == "blank, maybe Ada"
+  expect shown(tab, "Street", [1, 3]) == "Edith blank" and not tab.is_visible(notice)
 }
 
 test "a save from just before notes opens with all that it holds" {
   earlier = save_of(sound_parts.filter(part => not part.starts_with(`"notes"`)))
   tab = open_with(earlier, "/")
-  expect marks(tab, "Room", [103]) == "vacant" and ticked(tab) == "[1]"
+  expect shown(tab, "Room", [103]) == "vacant" and ticked(tab) == "[1]"
   expect tallies(tab) == ["2 solved"] and not tab.is_visible(notice)
   expect stored_register(tab) == json.decode<Register>(earlier)
 }

@@ -1,11 +1,11 @@
 import test_tabs { css, open_tab }
-import ../playing { marks, place, rooms, rub_out_everything, seagull, spot, status }
+import ../playing { place, rooms, rub_out_everything, seagull, shown, spot, status }
 
 with test_tabs
 
 test "the street and the notebook show the same list" {
   tab = open_tab(seagull)
-  expect marks(tab, "Street", [1, 2, 3, 4, 5, 6]) == "Edith Kofi blank Ada Dev blank"
+  expect shown(tab, "Street", [1, 2, 3, 4, 5, 6]) == "Edith Kofi blank Ada Dev blank"
   expect tab.texts(css(".roll li")) == ["Edith", "Kofi", "Smudged", "Ada", "Dev", "Smudged"]
   expect tab.texts(css(".census")) == ["8 rooms, 6 guests, 2 vacancies"]
   expect tab.is_visible("Unlisted: Hana") and tab.is_visible("Unlisted: Basil")
@@ -18,7 +18,7 @@ test "a guest is copied up to a landing and a room, and moves if given another r
   tab.click(spot("Room 203"))
   place(tab, "Edith", "Room 204")
   expect rooms(tab) == "blank blank blank Edith blank blank blank blank"
-  expect marks(tab, "Rose Landing", [1, 2]) == "Edith blank"
+  expect shown(tab, "Rose Landing", [1, 2]) == "Edith blank"
   expect tab.texts(css(".key-tag")) == ["204"]
   expect status(tab) == "5 guests still need a room."
 }
@@ -29,10 +29,10 @@ test "two guests swap rooms, and one is rubbed out" {
   place(tab, "Hana", "Room 201")
   tab.click(spot("Room 202"))
   tab.click(spot("Room 201"))
-  expect marks(tab, "Room", [201, 202]) == "Dev Hana"
+  expect shown(tab, "Room", [201, 202]) == "Dev Hana"
   tab.click(spot("Room 202"))
   tab.click("Rub out")
-  expect marks(tab, "Room", [201, 202]) == "Dev blank"
+  expect shown(tab, "Room", [201, 202]) == "Dev blank"
 }
 
 test "an empty hand marks a vacancy, and a second press takes the mark off" {
@@ -40,9 +40,9 @@ test "an empty hand marks a vacancy, and a second press takes the mark off" {
   tab.double_click(spot("Street 1"))
   tab.click(spot("Room 203"))
   tab.click(spot("Rose Landing 5"))
-  expect marks(tab, "Room", [203]) == "vacant" and marks(tab, "Rose Landing", [5]) == "nobody"
+  expect shown(tab, "Room", [203]) == "vacant" and shown(tab, "Rose Landing", [5]) == "nobody"
   tab.click(spot("Room 203"))
-  expect marks(tab, "Room", [203]) == "blank"
+  expect shown(tab, "Room", [203]) == "blank"
 }
 
 test "only an unlisted guest can fill a smudge, and the ink can't be changed" {
@@ -54,7 +54,7 @@ test "only an unlisted guest can fill a smudge, and the ink can't be changed" {
   place(tab, "Hana", "Street 3")
   place(tab, "Basil", "Street 1")
   expect status(tab).starts_with("Where was Edith?") and not tab.is_visible("Rub out")
-  expect marks(tab, "Street", [1, 2, 3, 4, 5, 6]) == "Edith Kofi Hana Ada Dev blank"
+  expect shown(tab, "Street", [1, 2, 3, 4, 5, 6]) == "Edith Kofi Hana Ada Dev blank"
 }
 
 test "rubbing out everything can be undone" {
@@ -63,12 +63,12 @@ test "rubbing out everything can be undone" {
   place(tab, "Dev", "Room 201")
   place(tab, "Hana", "Room 202")
   rub_out_everything(tab)
-  expect marks(tab, "Room", [201, 202]) == "blank blank"
+  expect shown(tab, "Room", [201, 202]) == "blank blank"
   tab.click("Undo")
   tab.click("Undo")
-  expect marks(tab, "Room", [201, 202]) == "Dev blank"
+  expect shown(tab, "Room", [201, 202]) == "Dev blank"
   tab.click("Redo")
-  expect marks(tab, "Room", [201, 202]) == "Dev Hana"
+  expect shown(tab, "Room", [201, 202]) == "Dev Hana"
 }
 
 test "picking up a guest lights up the statements that mention them" {

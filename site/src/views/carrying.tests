@@ -1,5 +1,5 @@
 import test_tabs { BrowserTab, css, open_blank_tab, open_tab, wait }
-import ../playing { choose, house_slippers, marks, run_drill, seagull, spot, status }
+import ../playing { choose, house_slippers, run_drill, seagull, shown, spot, status }
 
 with test_tabs
 
@@ -8,7 +8,7 @@ test "a guest is dragged from the street to a room, and on to another" {
   tab.drag(spot("Street 5"), spot("Room 202"))
   tab.drag(spot("Room 202"), spot("Room 201"))
   tab.drag("Unlisted: Hana", spot("Street 3"))
-  expect marks(tab, "Room", [201, 202]) == "Dev blank" and marks(tab, "Street", [3]) == "Hana"
+  expect shown(tab, "Room", [201, 202]) == "Dev blank" and shown(tab, "Street", [3]) == "Hana"
   expect not tab.is_visible("Never mind")
 }
 
@@ -58,7 +58,7 @@ test "a guest who's held while the night changes isn't carried into it" {
   tab.back()
   tab.hover(room)
   tab.pointer_up()
-  expect marks(tab, "Room", [101, 102, 103, 104, 105, 106]) == "June Gus blank Hana Felix Cleo"
+  expect shown(tab, "Room", [101, 102, 103, 104, 105, 106]) == "June Gus blank Hana Felix Cleo"
   expect not tab.is_visible("Never mind")
   run_drill(tab)
   expect status(tab).starts_with("All present and correct!")

@@ -1,6 +1,6 @@
 import test_tabs { css, open_blank_tab, open_tab }
 import ../playing {
-  Move, house, make_a_start, marks, place, rub_out_everything, seagull, spot, status, true_rooms,
+  Move, house, make_a_start, place, rub_out_everything, seagull, shown, spot, status, true_rooms,
 }
 
 with test_tabs
@@ -64,7 +64,7 @@ test "Undo and Redo stay in reach while a guest is in hand or a hint shows" {
   tab.click(each("Unlisted: Hana", "Ask the porter"))
   (step, left) = each(("Undo", "blank blank"), ("Redo", "Dev Kofi"))
   tab.click(step)
-  expect marks(tab, "Room", [201, 101]) == left
+  expect shown(tab, "Room", [201, 101]) == left
 }
 
 test "the bar's buttons share a line, and Notes keeps its place, whatever the bar shows" {

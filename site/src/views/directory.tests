@@ -1,7 +1,7 @@
 import test_tabs { BrowserTab, css, open_tab, wait }
 import ../playing {
-  card, choose, choose_another_night, house, marks, open_with, place, rub_out_everything, run_drill,
-  seagull, spot, status, tick, ticked, true_rooms,
+  card, choose, choose_another_night, house, open_with, place, rub_out_everything, run_drill,
+  seagull, shown, spot, status, tick, ticked, true_rooms,
 }
 
 with test_tabs
@@ -15,7 +15,7 @@ test "leaving for another hotel takes nothing along, and Back finds the marks ag
   expect tab.texts(css("h2")) == ["The Two Slippers, night 1"]
   expect status(tab).starts_with("Pick a guest") and tab.is_disabled("Undo")
   tab.back()
-  expect marks(tab, "Room", [101]) == "Kofi"
+  expect shown(tab, "Room", [101]) == "Kofi"
 }
 
 test "a solved night is counted once, and isn't offered again" {

@@ -1,5 +1,5 @@
 import test_tabs { BrowserTab, css, open_tab }
-import ../playing { deal, marks, place, rooms, seagull, spot }
+import ../playing { deal, place, rooms, seagull, shown, spot }
 
 with test_tabs
 
@@ -14,7 +14,7 @@ test "the street is dealt back up as the preview showed, with smudges left blank
   expect tab.texts(css(".right-queue .sr-only")) == ["Kofi", "Ada", "Someone"]
   expect tab.texts(css(".merged-queue .from-left b")) == ["1", "3", "5"]
   tab.click("Pencil it in")
-  expect marks(tab, "Rose Landing", [1, 2, 3, 4, 5]) == "Edith blank Dev nobody nobody"
+  expect shown(tab, "Rose Landing", [1, 2, 3, 4, 5]) == "Edith blank Dev nobody nobody"
   expect rooms(tab) == "blank blank blank blank blank Kofi Ada blank"
   tab.click("Undo")
   expect tab.is_disabled("Rub out everything")
@@ -38,7 +38,7 @@ test "a queue that's all crossed out can be looked at, and canceling changes not
   tab.click("Send the Rose Landing queue back up")
   expect tab.texts(css(".splits button")) == ["0 left, 0 right"]
   tab.click("Cancel")
-  expect marks(tab, "Room", [201]) == "Dev"
+  expect shown(tab, "Room", [201]) == "Dev"
 }
 
 test "dealing a smudge back leaves the guest who was already penciled in there" {
@@ -46,15 +46,15 @@ test "dealing a smudge back leaves the guest who was already penciled in there" 
   place(tab, "Basil", "Room 103")
   place(tab, "Hana", "Rose Landing 2")
   deal(tab, "Street", "3 left, 3 right")
-  expect marks(tab, "Room", [101, 102, 103]) == "Kofi Ada Basil"
-  expect marks(tab, "Rose Landing", [1, 2, 3]) == "Edith Hana Dev"
+  expect shown(tab, "Room", [101, 102, 103]) == "Kofi Ada Basil"
+  expect shown(tab, "Rose Landing", [1, 2, 3]) == "Edith Hana Dev"
 }
 
 test "a guest who needs one vacant room leaves the next one marked" {
   tab = open_tab(seagull)
   for title in ["Room 102", "Room 103"] { tab.click(spot(title)) }
   deal(tab, "Street", "4 left, 2 right")
-  expect marks(tab, "Room", [101, 102, 103]) == "Kofi Ada vacant"
+  expect shown(tab, "Room", [101, 102, 103]) == "Kofi Ada vacant"
 }
 
 // Pencils these initials on the Rose Landing, where a space is a blank, and crosses out the rest.
@@ -71,7 +71,7 @@ test "the true split leaves Edith in her room, whether or not she's on the landi
   pencil_landing(tab, each("ehd", " hd"))
   place(tab, "Edith", "Room 204")
   deal(tab, "Rose Landing", "2 left, 1 right")
-  expect marks(tab, "Room", [201, 202, 203, 204, 205]) == "Dev Hana blank Edith blank"
+  expect shown(tab, "Room", [201, 202, 203, 204, 205]) == "Dev Hana blank Edith blank"
 }
 
 test "a queue is dealt around a guest, unless it can't fit" {
@@ -86,7 +86,7 @@ test "a queue is dealt around a guest, unless it can't fit" {
   pencil_landing(tab, "ehd")
   place(tab, name, "Room {room}")
   deal(tab, "Rose Landing", "1 left, 2 right")
-  expect marks(tab, "Room", [201, 202, 203, 204, 205]) == dealt
+  expect shown(tab, "Room", [201, 202, 203, 204, 205]) == dealt
 }
 
 // If this is reworded, check it against README.md.

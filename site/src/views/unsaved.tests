@@ -1,8 +1,8 @@
 import random
 import test_tabs { BrowserTab, css, open_blank_tab, open_tab, wait }
 import ../playing {
-  choose_another_night, house, marks, note, place, run_drill, seagull, spot, tick, true_rooms,
-  type_on,
+  choose_another_night, house, note, place, run_drill, seagull, shown, spot, tick, true_rooms,
+  type_on, work,
 }
 
 with test_tabs
@@ -28,13 +28,13 @@ test "a tab says that work is unsaved until it has been saved" {
   place(tab, "Basil", "Room 103")
   expect not tab.is_visible(warning)
   tab.reload()
-  expect marks(tab, "Room", [101, 102, 103]) == "Kofi Ada Basil"
+  expect shown(tab, "Room", [101, 102, 103]) == "Kofi Ada Basil"
 }
 
 test "a tab that had heard another's save before its storage filled up saves again" {
   tab = open_tab(seagull)
   place(open_tab(seagull), "Dev", "Room 201")
-  expect marks(tab, "Room", [201]) == "Dev"
+  expect shown(tab, "Room", [201]) == "Dev"
   tab.set_storage_full(true)
   place(tab, "Kofi", "Room 101")
   expect tab.has_text(warning, "Unsaved")
@@ -42,7 +42,7 @@ test "a tab that had heard another's save before its storage filled up saves aga
   place(tab, "Ada", "Room 102")
   expect not tab.is_visible(warning)
   tab.reload()
-  expect marks(tab, "Room", [201, 101, 102]) == "Dev Kofi Ada"
+  expect shown(tab, "Room", [201, 101, 102]) == "Dev Kofi Ada"
 }
 
 test "a tab that can't save because another has saved first goes on saying so" {
@@ -54,12 +54,7 @@ test "a tab that can't save because another has saved first goes on saying so" {
   tick(tab, 1)
   expect tab.is_visible(warning)
   tab.reload()
-  expect marks(tab, "Room", [101, 201]) == "Kofi Dev" and not tab.is_visible(warning)
-}
-
-fn work(tab: BrowserTab) -> Text {
-  ticks = tab.count(css(".statements :checked"))
-  "{marks(tab, "Room", [101, 102])}, {ticks} ticked"
+  expect shown(tab, "Room", [101, 201]) == "Kofi Dev" and not tab.is_visible(warning)
 }
 
 fn make_a_change(tab: BrowserTab, edit rng: random.Rng) {
@@ -93,10 +88,9 @@ test "whatever happens to the storage, a tab's work is either saved or said not 
     before = work(tab)
     make_a_change(tab, edit rng)
     if tab.is_visible("Dismiss") { tab.click("Dismiss") }
-    expect tab.is_visible(warning) or work(tab) == work(other)
-    if work(tab) != before and not is_full and not has_company {
-      expect not tab.is_visible(warning)
-    }
+    after = work(tab)
+    expect tab.is_visible(warning) or after == work(other)
+    if after != before and not is_full and not has_company { expect not tab.is_visible(warning) }
   }
 }
 
