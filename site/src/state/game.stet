@@ -8,6 +8,7 @@ import ../rules/sheet { Sheet }
 import ../rules/venues { Night, NightNumber, Venue }
 import ../scene/layout { Layout }
 import ./register
+import ./stored
 
 pub var night = night_on_arrival()
 var opened_at = Clock.monotonic()
@@ -106,7 +107,7 @@ task remember_night {
 
 // The history is dropped, or Undo would erase the other tab's work.
 task follow_other_tabs {
-  restart on register.outside_changes
+  restart on stored.outside_changes
 
   theirs = saved_work()
   if theirs.sheet != @sheet or theirs.notes != @notes {

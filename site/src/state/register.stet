@@ -1,16 +1,14 @@
 // What the browser keeps between visits.
 import json { Json }
 import storage
-import widgets/toasts
 import ../rules/notes { Note, Notes, Topic }
 import ../rules/puzzle { Clues }
 import ../rules/sheet { Sheet }
 import ../rules/spots { Mark, Spot }
 import ../rules/venues { Night, NightNumber, Venue }
+import ./stored
 
-const slot_key = "roll-call"
-
-data Register {
+pub data Register {
   // The night that was opened last, by a version that kept that here.
   latest: Night = Night { venue: :slippers, number: 1 },
   solved: List<Night> = [],
@@ -24,90 +22,10 @@ data Register {
   damaged_text: Text? = none,
 }
 
-Register is Json { skip damaged_text }
-
-// Reads all that can be read, so that a bad entry costs only itself.
-fn rescue(text: Str) -> Register? {
-  if json.try_decode<Register>(text) is some(whole) { return whole }
-  afresh = Register { damaged_text: text }
-  lenient = json.Options { allow_duplicates: true, keep_deeper_raw: true }
-  parts = json.parse_with(text, lenient) catch _ { return afresh }
-  Register {
-    ..afresh,
-    latest: json.try_decode<Night>(parts.at("latest").json()) else afresh.latest,
-    solved: readable<Night>(parts.at("solved")),
-    sheets: Map.of(readable<(Night, Map<Spot, Mark>)>(parts.at("sheets")), entry => entry),
-    notes: Map.of(readable<(Night, Map<Topic, Note>)>(parts.at("notes")), entry => entry),
-    ticks: Map.of(readable<(Night, List<Int>)>(parts.at("ticks")), entry => entry),
-    changed: readable<Night>(parts.at("changed")),
-  }
-}
-
-fn readable<T: Json + Owned>(entries: json.Node) -> List<T> {
-  var found = List<T>()
-  for entry in entries.as_list() else json.no_items {
-    if json.try_decode<T>(entry.json()) is some(value) { found.push(value) }
-  }
-
-  found
-}
-
-// A slot writes only when its value changes, so a player who changed nothing would be told of the
-// damage again on their next visit. Returns whether there was damage, and it has been written over.
-fn save_what_was_rescued() -> Bool {
-  text = Storage.get(:local, slot_key) else return false
-  rescued = rescue(text) else return false
-  if rescued.damaged_text is none { return false }
-  is_saved = Storage.set_if_unchanged(:local, slot_key, text, json.encode(rescued))
-
-  // This comes second, since that may have made room for the copy.
-  set_aside(text)
-  is_saved
-}
-
-// A tab hears of no other's saves while it's setting a puzzle, so whatever it wrote straight
-// afterward could undo their work. This comes before the first is set, which a task wouldn't.
-var was_mended_on_arrival = save_what_was_rescued()
-
-// This counts the times that another tab has saved.
-pub var outside_changes = 0
-
-live saved = storage.slot(
-  slot_key,
-  Register {},
-  from_text: rescue,
-  shows_notice: false,
-  on.outside_change: @outside_changes += 1,
-)
-
-// A save that works includes the changes of any that failed before it.
-pub live has_unsaved_work = @saved.has_failed
+pub Register is Json { skip damaged_text }
 
 // This is saved just after a puzzle is set, so it's kept apart from the work.
-live last_opened = storage.slot("roll-call.latest", @saved.value.latest, shows_notice: false)
-
-fn set_aside(text: Str) { _ = Storage.set(:local, "{slot_key}.unread", text) }
-
-// If the storage is full, this tries again once a save has worked.
-task keep_damaged_text {
-  restart on @saved.value.damaged_text, @saved.has_failed
-
-  if @saved.value.damaged_text is some(text) { set_aside(text) }
-}
-
-fn show_damage_notice() {
-  toasts.show("Some of your saved work couldn't be read.", kind: :warning, duration: 0s)
-}
-
-task report_damage {
-  run while @saved.value.damaged_text is not none
-
-  show_damage_notice()
-}
-
-task report_mended_damage {
-  if @was_mended_on_arrival { show_damage_notice() }
-}
+live last_opened = storage.slot("roll-call.latest", stored.value.latest, shows_notice: false)
 
 pub fn latest() -> Night { @last_opened.value }
 pub fn is_solved(night: Night) -> Bool { @current.solved.has(night) }
@@ -246,7 +164,7 @@ pub fn save_visit(night: Night) { @last_opened.change(it => it = night) }
 var held_back: List<(Night, Change)> = []
 
 live current = {
-  var whole = copy @saved.value
+  var whole = copy stored.value
   for (night, change) in @held_back { whole.apply(night, change) }
   whole
 }
@@ -259,7 +177,7 @@ fn save(night: Night, change: Change) {
 fn save_held_back() {
   changes = replace(edit @held_back, [])
   if changes.is_empty() { return }
-  @saved.change(it => for (night, change) in changes { it.apply(night, change) })
+  stored.change(it => for (night, change) in changes { it.apply(night, change) })
 }
 
 // A busy tab goes on reading the save as it was, and a write from there would undo what other tabs
@@ -275,9 +193,9 @@ action catch_up() {
 
   var quiet_spells = 0
   while quiet_spells < 5 {
-    heard = @outside_changes
+    heard = stored.outside_changes
     await sleep(40ms)
-    quiet_spells = if @outside_changes == heard { quiet_spells + 1 } else { 0 }
+    quiet_spells = if stored.outside_changes == heard { quiet_spells + 1 } else { 0 }
   }
 
   save_held_back()

@@ -3,6 +3,7 @@ import ../playing {
   Move, card, choose, house, is_noting, make_a_start, note, open_with, place, reads, rooms,
   rub_out_everything, run_drill, seagull, shown, spot, status, ticked, true_rooms,
 }
+import ./sample_saves { notice, save_of, sound_parts, stored_register, tallies }
 
 with test_tabs
 
@@ -158,177 +159,6 @@ test "a guest whom two tabs put in different rooms has just the later one" {
   expect shown(tab, "Room", [201, 202]) == "blank blank"
 }
 
-const notice = "Some of your saved work couldn't be read."
-
-fn tallies(tab: BrowserTab) -> List<Text> {
-  tab.click("Hotels")
-  found = tab.texts(css(".tally"))
-  expect tab.texts(css(".venue-slippers.listing .tally")) == found
-  tab.click("Close")
-  found
-}
-
-test "an unknown guest and an unknown hotel cost only their own nights" {
-  set_time_limit(120s)
-  damaged = `{"latest":{"venue":"seagull","number":1},"solved":[{"venue":"slippers","number":1},{"venue":"ritz","number":1}],"sheets":[[{"venue":"seagull","number":1},[[{"room":0},{"guest":"dev"}]]],[{"venue":"seagull","number":2},[[{"room":0},{"guest":"zed"}]]]]}`
-  tab = open_with(damaged, seagull)
-  expect shown(tab, "Room", [202]) == "Dev" and tallies(tab) == ["1 solved"]
-  expect tab.is_visible(notice)
-
-  tab.click(spot("Room 203"))
-  tab.reload()
-  expect shown(tab, "Room", [202, 203]) == "Dev vacant" and tallies(tab) == ["1 solved"]
-  expect not tab.is_visible(notice)
-  expect tab.stored(:local, "roll-call.unread") == damaged
-  tab.visit("/?hotel=seagull&night=2")
-  expect rooms(tab) == "blank blank blank blank blank blank blank blank"
-}
-
-// Each "@" is where a bad entry can go. The Two Slippers has a stamp on nights 1 and 3, and night 2
-// has a vacancy, a note and a tick.
-const sound_parts: List<Text> = [
-  `"latest":{"venue":"slippers","number":2}`,
-  `"solved":[@{"venue":"slippers","number":1},@{"venue":"slippers","number":3}]`,
-  `"sheets":[@[{"venue":"slippers","number":2},[[{"room":0},"nobody"]]],@[{"venue":"gables","number":4},[[{"queue":[0,1]},{"guest":"ada"}]]]]`,
-  `"notes":[@[{"venue":"slippers","number":2},[[[{"room":3},"nobody"],"denied"]]],@[{"venue":"gables","number":6},[[[{"queue":[0,1]},{"guest":"ada"}],"maybe"]]]]`,
-  `"ticks":[@[{"venue":"slippers","number":2},[0]],@[{"venue":"gables","number":5},[2,1]]]`,
-  `"changed":[@{"venue":"gables","number":5},@{"venue":"slippers","number":2}]`,
-]
-
-// None of these can be read in any part of a save.
-const bad_entries: List<Text> = [
-  `null`,
-  `1e999`,
-  `"\ud800"`,
-  `[]`,
-  `{"venue":"ritz","number":1}`,
-  `{"venue":"slippers","number":0}`,
-  `{"venue":"ritz","venue":"savoy"}`,
-  `[{"venue":"ritz","number":1},[]]`,
-  `[{"venue":"slippers","number":1000000},[]]`,
-  `[{"venue":"slippers","number":9}]`,
-  `[{"venue":"slippers","number":9},[[{"room":0},{"guest":"zed"}]]]`,
-  `[{"venue":"slippers","number":9},[[{"attic":0},"nobody"]]]`,
-  `[{"venue":"slippers","number":9},[0.5]]`,
-  `[{"venue":"slippers","number":9},[[[{"room":0},"nobody"],"surely"]]]`,
-  "[".repeat(200) + "]".repeat(200),
-]
-
-fn save_of(parts: [Text]) -> Text { "\{" + parts.join(",").replace("@", "") + "}" }
-
-fn save_with(bad: Str, part: Int) -> Text {
-  var parts = copy sound_parts
-  parts[part] = parts[part].replace("@", "{bad},")
-  save_of(parts)
-}
-
-fn stored_register(tab: BrowserTab) -> Register? {
-  json.try_decode<Register>(try tab.stored(:local, "roll-call"))
-}
-
-test "bad entries of any kind, in any part of a save, cost no other night anything" {
-  set_time_limit(120s)
-  damaged = save_with(bad_entries.join(","), each(1..sound_parts.size))
-  tab = open_with(damaged, "/")
-  expect tab.address() == "/?hotel=slippers&night=2" and shown(tab, "Room", [103]) == "vacant"
-  expect tab.count(css(".statements :checked")) == 1 and tallies(tab) == ["2 solved"]
-  expect stored_register(tab) == json.decode<Register>(save_of(sound_parts))
-  expect tab.is_visible(notice) and tab.stored(:local, "roll-call.unread") == damaged
-
-  // It's said once, even if the player does nothing.
-  tab.reload()
-  expect not tab.is_visible(notice)
-}
-
-test "a part of a save that's unreadable as a whole costs none of the others" {
-  set_time_limit(120s)
-  var parts = copy sound_parts
-  lost = parts.remove(each(0..parts.size))
-  tab = open_with(save_of(parts + [lost.cut(':').0 + ":7"]), "/?hotel=slippers&night=2")
-  expect stored_register(tab) == json.decode<Register>(save_of(parts)) and tab.is_visible(notice)
-}
-
-test "text that's wholly unreadable starts the player afresh, with the same notice" {
-  set_time_limit(120s)
-  damaged: Text = each("", "[1]", save_of(sound_parts).first_bytes(150))
-  tab = open_with(damaged, "/")
-  expect tab.address() == "/?hotel=slippers&night=1" and stored_register(tab) == Register {}
-  expect tab.is_visible(notice) and tab.stored(:local, "roll-call.unread") == damaged
-  tab.reload()
-  expect not tab.is_visible(notice)
-}
-
-test "a bad entry that arrives while the page is open costs nothing else, heard or not" {
-  set_time_limit(120s)
-  tab = open_with(save_of(sound_parts), "/")
-  expect not tab.is_visible(notice)
-  is_heard = each(true, false)
-  (first, second) = (save_with("null", 1), save_with("null", 2))
-  for damaged in [first, second] { tab.store(:local, "roll-call", damaged, is_heard: is_heard) }
-
-  // A later version may have written it, so a tab that's only looking on leaves it alone.
-  expect tab.stored(:local, "roll-call") == second
-  tab.click(spot("Room 101"))
-  expect tab.count(css(".toast", showing: notice)) == 1
-  expect tab.stored(:local, "roll-call.unread") == second
-  tab.reload()
-  expect shown(tab, "Room", [101, 103]) == "vacant vacant" and tallies(tab) == ["2 solved"]
-  expect not tab.is_visible(notice)
-}
-
-test "a tab that has mended a save gives the notice again only for new damage" {
-  tab = open_with(save_with("null", 1), "/")
-  tab.click("Dismiss")
-  tab.click(spot("Room 101"))
-  tab.store(:local, "roll-call", save_of(sound_parts))
-  expect not tab.is_visible(notice)
-  tab.store(:local, "roll-call", save_with("null", 2))
-  expect tab.is_visible(notice)
-  tab.click("Dismiss")
-  tab.click(spot("Room 102"))
-  expect not tab.is_visible(notice)
-}
-
-test "what's rescued from a save can be played on while the storage is full" {
-  tab = open_blank_tab()
-  damaged = save_with("null", 2)
-  tab.store(:local, "roll-call", damaged)
-  tab.set_storage_full(true)
-  tab.visit("/")
-  tab.click(spot("Room 101"))
-  expect tab.count(css(".toast", showing: notice)) == 1
-  tab.set_storage_full(false)
-  tab.click(spot("Room 102"))
-  tab.reload()
-  expect shown(tab, "Room", [101, 102, 103]) == "vacant vacant vacant"
-  expect tab.stored(:local, "roll-call.unread") == damaged
-}
-
-test "whatever JSON is put among a save's entries, all the others are read" (
-  stray: json.Sample,
-  number: NightNumber,
-) {
-  sound = json.decode<Register>(save_of(sound_parts))
-  value = stray.tree().json()
-  for part in 1..sound_parts.size {
-    for bad in [value, "[{json.encode(Night { venue: :corkscrew, number })},{value}]"] {
-      found = rescue(save_with(bad, part)) else panic("nothing was read")
-      expect found.latest == sound.latest and sound.solved.all(night => found.solved.has(night))
-      expect sound.sheets.all((night, marks) => found.sheets.get(night) == marks)
-      expect sound.notes.all((night, written) => found.notes.get(night) == written)
-      expect sound.ticks.all((night, ticked) => found.ticks.get(night) == ticked)
-      expect found.changed == sound.changed
-    }
-  }
-}
-
-test "unreadable text that the storage can't hold twice is set aside once there's room" {
-  set_time_limit(120s)
-  damaged = "x".repeat(3_000_000)
-  tab = open_with(damaged, each("/", seagull))
-  expect tab.is_visible(notice) and tab.stored(:local, "roll-call.unread")?.size == damaged.size
-}
-
 test "hidden notes outlast a reload, and show again when the mark goes" {
   set_time_limit(120s)
   tab = open_tab(seagull)
@@ -415,14 +245,6 @@ test "a hotel reopens at the night whose notes were changed last, until they're 
     tab.visit("/?hotel=seagull")
     expect tab.address() == "/?hotel=seagull&night={reopens}"
   }
-}
-
-test "an unreadable note costs its night's notes, and not its marks or ticks" {
-  damaged = save_of(sound_parts).replace("denied", "surely")
-  tab = open_with(damaged, "/")
-  var kept = json.decode<Register>(save_of(sound_parts))
-  kept.notes.retain((night, _) => night.venue == :gables)
-  expect stored_register(tab) == kept and tab.is_visible(notice)
 }
 
 test "saved notes that don't belong in the puzzle are dropped" {

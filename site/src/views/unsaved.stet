@@ -1,8 +1,8 @@
 // The warning that this tab has work which isn't saved. It can't be dismissed.
-import ../state/register
+import ../state/stored
 
 pub view UnsavedWarning() {
-  if register.has_unsaved_work {
+  if stored.has_unsaved_work {
     <p class="unsaved" role="alert">
       <b>"Unsaved: "</b>
       "your changes couldn't be saved."
