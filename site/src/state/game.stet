@@ -8,6 +8,7 @@ import ../rules/sheet { Sheet }
 import ../rules/venues { Night, NightNumber, Venue }
 import ../scene/layout { Layout }
 import ./register
+import ./reopening
 import ./stored
 
 pub var night = night_on_arrival()
@@ -38,8 +39,8 @@ tested claim every spot, mark in @sheet.marks { spot.accepts(@clues, mark) }
 tested claim every topic, _ in @notes.written { topic.0.accepts(@clues, topic.1) }
 
 fn night_on_arrival() -> Night {
-  venue = venue_in_address() else return register.latest()
-  night_in_address() else register.night_to_resume(venue)
+  venue = venue_in_address() else return reopening.latest()
+  night_in_address() else reopening.night_at(venue)
 }
 
 fn venue_in_address() -> Venue? { Venue.from_name(try router.query("hotel")) }
@@ -101,7 +102,7 @@ fn save_since(before: Work) {
 task remember_night {
   restart on @night
 
-  register.save_visit(@night)
+  reopening.save_visit(@night)
   register.note_busy_since(@opened_at)
 }
 

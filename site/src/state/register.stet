@@ -1,11 +1,10 @@
 // What the browser keeps between visits.
 import json { Json }
-import storage
 import ../rules/notes { Note, Notes, Topic }
 import ../rules/puzzle { Clues }
 import ../rules/sheet { Sheet }
 import ../rules/spots { Mark, Spot }
-import ../rules/venues { Night, NightNumber, Venue }
+import ../rules/venues { Night, Venue }
 import ./stored
 
 pub data Register {
@@ -24,60 +23,17 @@ pub data Register {
 
 pub Register is Json { skip damaged_text }
 
-// This is saved just after a puzzle is set, so it's kept apart from the work.
-live last_opened = storage.slot("roll-call.latest", stored.value.latest, shows_notice: false)
+pub fn Register.is_solved(self, night: Night) -> Bool { @solved.has(night) }
 
-pub fn latest() -> Night { @last_opened.value }
-pub fn is_solved(night: Night) -> Bool { @current.solved.has(night) }
-pub fn solved_at(venue: Venue) -> Int { @current.solved.count(night => night.venue == venue) }
-
-fn first_unsolved(venue: Venue, from: NightNumber = 1) -> Night {
-  var night = Night { venue, number: from }
-  while is_solved(night) { night = night.following() }
-  night
+pub fn Register.solved_at(self, venue: Venue) -> Int {
+  @solved.count(night => night.venue == venue)
 }
 
-pub fn unsolved_after(night: Night) -> Night {
-  first_unsolved(night.venue, from: night.following().number)
-}
-
-pub fn is_begun(night: Night) -> Bool { @current.is_begun(night) }
-
-// Where a hotel reopens.
-pub fn night_to_resume(venue: Venue) -> Night {
-  @current.last_begun(venue) else first_unsolved(venue)
-}
-
-fn Register.is_begun(self, night: Night) -> Bool {
+pub fn Register.is_begun(self, night: Night) -> Bool {
   has_marks = @sheets.get(night) is some(marks) and not marks.is_empty()
   has_notes = @notes.get(night) is some(written) and not written.is_empty()
   has_ticks = @ticks.get(night) is some(ticked) and not ticked.is_empty()
   (has_marks or has_notes or has_ticks) and not @solved.has(night)
-}
-
-fn Register.last_begun(self, venue: Venue) -> Night? {
-  claim if result is some(chosen) { chosen.venue == venue and @is_begun(chosen) }
-
-  // A begun night is passed over only for one that was changed later or, if the save can't tell,
-  // for one with a lower number.
-  claim every night: Night {
-    if night.venue == venue and @is_begun(night) {
-      result is some(chosen)
-        and if @changed.has(night) {
-          every at, it in @changed {
-            if it == night { @changed[at..].has(chosen) }
-          }
-        } else {
-          @changed.has(chosen) or chosen.number <= night.number
-        }
-    }
-  }
-
-  if @changed.last_where(it => it.venue == venue and @is_begun(it)) is some(night) { return night }
-  begun = (@sheets.keys() + @notes.keys() + @ticks.keys()).filter(
-    it => it.venue == venue and @is_begun(it)
-  )
-  begun.min_by(it => it.number)
 }
 
 fn Register.note_change(edit self, night: Night) {
@@ -158,12 +114,10 @@ pub fn save_tick(night: Night, statement: Int, is_wanted: Bool) {
 
 pub fn save_solved(night: Night) { save(night, :stamp) }
 
-pub fn save_visit(night: Night) { @last_opened.change(it => it = night) }
-
 // Changes that show already, and are saved once this tab has caught up with the others.
 var held_back: List<(Night, Change)> = []
 
-live current = {
+pub live current = {
   var whole = copy stored.value
   for (night, change) in @held_back { whole.apply(night, change) }
   whole

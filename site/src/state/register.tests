@@ -7,15 +7,6 @@ import ./sample_saves { notice, save_of, sound_parts, stored_register, tallies }
 
 with test_tabs
 
-test "coming back picks up the same night, with its marks" {
-  tab = open_tab(seagull)
-  place(tab, "Dev", "Room 201")
-  place(tab, "Hana", "Street 3")
-  tab.close()
-  again = open_tab("/")
-  expect shown(again, "Room", [201]) == "Dev" and shown(again, "Street", [3]) == "Hana"
-}
-
 test "a night is stamped only once a drill has come out right" {
   tab = open_tab(seagull)
   house(tab, [201, 202, 205, 101, 102, 103])
@@ -83,21 +74,6 @@ test "another tab's change to another night leaves this one's Undo" {
   for tab in [one, two] { tab.reload() }
   expect rooms(one) == "blank blank blank blank blank blank blank blank"
   expect shown(two, "Room", [101]) == "vacant"
-}
-
-test "the night that was opened last comes from its own key, or else from an older save" {
-  older = `{"latest":{"venue":"gables","number":4}}`
-  (latest, heading) = each(
-    (`{"venue":"nightcap","number":5}`, "The Nightcap, night 5"),
-    ("oops", "Twin Gables, night 4"),
-  )
-
-  tab = open_blank_tab()
-  tab.store(:local, "roll-call", older)
-  tab.store(:local, "roll-call.latest", latest)
-  tab.visit("/")
-  expect tab.texts(css("h2")) == [heading] and tab.count(css(".toast, .unsaved")) == 0
-  expect tab.stored(:local, "roll-call") == older
 }
 
 test "the game goes on when nothing can be saved" {
@@ -233,18 +209,6 @@ test "no change to the marks touches a note, in this tab or in one that it hasn'
   moves[each(0..moves.size)].make(tab)
   expect stored_register(tab)?.notes == before
   expect shown(tab, "Room", [205]) == "blank, maybe vacant"
-}
-
-test "a hotel reopens at the night whose notes were changed last, until they're gone" {
-  set_time_limit(120s)
-  tab = open_tab("/?hotel=seagull&night=2")
-  tab.click(spot("Room 201"))
-  for (letters, reopens) in [("x", 3), ("xx", 2)] {
-    tab.visit("/?hotel=seagull&night=3")
-    note(tab, "Room 201", letters)
-    tab.visit("/?hotel=seagull")
-    expect tab.address() == "/?hotel=seagull&night={reopens}"
-  }
 }
 
 test "saved notes that don't belong in the puzzle are dropped" {

@@ -7,6 +7,7 @@ import ../rules/venues { Venue }
 import ../scene/layout { Area, Layout }
 import ../state/game
 import ../state/register
+import ../state/reopening
 import ../state/travel
 
 pub view Directory(on.close) {
@@ -19,7 +20,7 @@ pub view Directory(on.close) {
     <footer class="row">
       <a
         class="button"
-        href={travel.address(register.unsolved_after(game.night))}
+        href={travel.address(reopening.unsolved_after(game.night))}
         on.click={on.close()}
       >
         "Another night here"
@@ -31,14 +32,14 @@ pub view Directory(on.close) {
 
 view Listing(venue: Venue, on.choose) {
   is_here = venue == game.night.venue
-  night = if is_here and not register.is_solved(game.night) {
+  night = if is_here and not register.current.is_solved(game.night) {
     game.night
   } else {
-    register.night_to_resume(venue)
+    reopening.night_at(venue)
   }
 
-  is_begun = register.is_begun(night)
-  solved = register.solved_at(venue)
+  is_begun = register.current.is_begun(night)
+  solved = register.current.solved_at(venue)
 
   <a
     class="listing venue-{venue.name}"

@@ -2,7 +2,7 @@
 import icons { Icon }
 import ../scene/layout { Area }
 import ../state/game
-import ../state/register
+import ../state/reopening
 import ../state/travel
 
 const rockets = 7
@@ -24,11 +24,11 @@ pub view Fireworks(frame: Area) {
 
 pub view Onward() {
   <nav class="onward row" aria-label="More puzzles">
-    <a class="button" href={travel.address(register.unsolved_after(game.night))}>
+    <a class="button" href={travel.address(reopening.unsolved_after(game.night))}>
       "Stay another night"
     </a>
     if game.night.venue.next() is some(venue) {
-      <a class="button primary" href={travel.address(register.night_to_resume(venue))}>
+      <a class="button primary" href={travel.address(reopening.night_at(venue))}>
         "On to {venue.title}"<Icon name={icons.arrow_right}/>
       </a>
     }

@@ -44,7 +44,7 @@ pub view Notebook() {
         <Testimony statement={statement} at={at}/>
       }
     </ul>
-    if register.is_solved(game.night) { <p class="stamp">"All accounted for"</p> }
+    if register.current.is_solved(game.night) { <p class="stamp">"All accounted for"</p> }
     <FireNotice/>
   </aside>
 }

@@ -1,8 +1,5 @@
 import test_tabs { BrowserTab, css, open_tab }
-import ../playing {
-  choose_another_night, house, house_slippers, run_drill, seagull, shown, spot, status, tick,
-  true_rooms, work,
-}
+import ../playing { choose_another_night, house, house_slippers, run_drill, seagull, shown, spot, status, tick, true_rooms, work }
 
 with test_tabs
 
