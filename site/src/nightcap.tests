@@ -1,6 +1,8 @@
 // The Nightcap, played in the page.
 import test_tabs { BrowserTab, css, open_tab }
-import ./playing { card, choose, deal, house_slippers, note, reads, run_drill, seagull, shown, spot, status }
+import ./playing {
+  card, choose, deal, house_slippers, note, reads, run_drill, seagull, shown, spot, status,
+}
 
 with test_tabs
 

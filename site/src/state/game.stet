@@ -7,8 +7,8 @@ import ../rules/setter
 import ../rules/sheet { Sheet }
 import ../rules/venues { Night, NightNumber, Venue }
 import ../scene/layout { Layout }
-import ./register
 import ./reopening
+import ./saving
 import ./stored
 
 pub var night = night_on_arrival()
@@ -28,7 +28,7 @@ pub var history = undo.History<Work>.new()
 
 pub live sheet = @work.sheet
 pub live notes = @work.notes
-pub live ticks = register.ticks_for(@night)
+pub live ticks = saving.current.ticks_for(@night)
 
 pub live plan = @sheet.plan(@clues)
 pub live homeless = @clues.guests.count(guest => not @plan.has(guest))
@@ -52,7 +52,10 @@ pub fn night_in_address() -> Night? {
 }
 
 fn saved_work() -> Work {
-  Work { sheet: register.sheet_for(@night, @clues), notes: register.notes_for(@night, @clues) }
+  Work {
+    sheet: saving.current.sheet_for(@night, @clues),
+    notes: saving.current.notes_for(@night, @clues),
+  }
 }
 
 pub fn open(wanted: Night) {
@@ -92,18 +95,18 @@ pub fn redo_change() {
 }
 
 fn save_since(before: Work) {
-  register.save_change(@night, @clues, before.sheet, @sheet)
-  register.save_notes(@night, @clues, before.notes, @notes)
+  saving.save_marks(@night, @clues, before.sheet, @sheet)
+  saving.save_notes(@night, @clues, before.notes, @notes)
   in_both = min(before.cleared_ticks.size, @work.cleared_ticks.size)
-  for statement in before.cleared_ticks[in_both..] { register.save_tick(@night, statement, true) }
-  for statement in @work.cleared_ticks[in_both..] { register.save_tick(@night, statement, false) }
+  for statement in before.cleared_ticks[in_both..] { saving.save_tick(@night, statement, true) }
+  for statement in @work.cleared_ticks[in_both..] { saving.save_tick(@night, statement, false) }
 }
 
 task remember_night {
   restart on @night
 
   reopening.save_visit(@night)
-  register.note_busy_since(@opened_at)
+  saving.catch_up_if_busy_since(@opened_at)
 }
 
 // The history is dropped, or Undo would erase the other tab's work.

@@ -1,5 +1,8 @@
 import test_tabs { css, open_tab }
-import ../playing { choose_another_night, house, note, place, rub_out_everything, run_drill, seagull, shown, spot, tick, ticked, true_rooms, work }
+import ../playing {
+  choose_another_night, house, note, place, rub_out_everything, run_drill, seagull, shown, spot,
+  tick, ticked, true_rooms, work,
+}
 
 with test_tabs
 

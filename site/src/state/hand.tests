@@ -1,5 +1,7 @@
 import test_tabs { css, open_tab }
-import ../playing { choose_another_night, deal, is_noting, note, place, reads, seagull, shown, spot, status, type_on }
+import ../playing {
+  choose_another_night, deal, is_noting, note, place, reads, seagull, shown, spot, status, type_on,
+}
 
 with test_tabs
 

@@ -4,7 +4,7 @@ import ../rules/sheet { Sheet }
 import ../rules/spots { Spot }
 import ./game
 import ./hand
-import ./register
+import ./saving
 
 // What a screen reader is told at each spot or statement of a hint.
 pub const pointing = "The porter means this."
@@ -33,7 +33,7 @@ pub fn ask() {
   hand.let_go()
   asked_at = Clock.monotonic()
   @given = hints.advise(game.puzzle, game.sheet, game.notes)
-  register.note_busy_since(asked_at)
+  saving.catch_up_if_busy_since(asked_at)
   @sheet_when_asked = game.sheet
   if @given is none {
     hand.refuse("The porter has nothing to add. Sound the alarm!")

@@ -1,11 +1,11 @@
-// What the browser keeps between visits.
+// The layout of a save, what it holds for a night, and the changes that can be made to it.
+// `saving.current` is the register that the page shows.
 import json { Json }
 import ../rules/notes { Note, Notes, Topic }
 import ../rules/puzzle { Clues }
 import ../rules/sheet { Sheet }
 import ../rules/spots { Mark, Spot }
 import ../rules/venues { Night, Venue }
-import ./stored
 
 pub data Register {
   // The night that was opened last, by a version that kept that here.
@@ -36,56 +36,47 @@ pub fn Register.is_begun(self, night: Night) -> Bool {
   (has_marks or has_notes or has_ticks) and not @solved.has(night)
 }
 
-fn Register.note_change(edit self, night: Night) {
-  @changed.retain(other => other != night)
-  @changed.push(night)
-}
-
-pub fn sheet_for(night: Night, clues: Clues) -> Sheet { @current.sheet(night, clues) }
-
 // Saved marks may have been edited by hand, so any that don't belong in this puzzle are left out.
-fn Register.sheet(self, night: Night, clues: Clues) -> Sheet {
-  var work = Sheet()
-  marks = @sheets.get(night) else return work
+pub fn Register.sheet_for(self, night: Night, clues: Clues) -> Sheet {
+  var sheet = Sheet()
+  marks = @sheets.get(night) else return sheet
   known_spots = spots.all(clues)
   for spot, mark in marks {
-    if belongs(clues, known_spots, spot, mark) { work.put(spot, mark) }
+    if belongs(clues, known_spots, spot, mark) { sheet.put(spot, mark) }
   }
 
-  work
+  sheet
 }
 
-fn belongs(clues: Clues, known_spots: [Spot], spot: Spot, mark: Mark) -> Bool {
-  known_spots.has(spot) and spot.accepts(clues, mark)
-}
-
-pub fn notes_for(night: Night, clues: Clues) -> Notes { @current.notes_on(night, clues) }
-
-fn Register.notes_on(self, night: Night, clues: Clues) -> Notes {
+pub fn Register.notes_for(self, night: Night, clues: Clues) -> Notes {
   var written = @notes.get(night) else return Notes {}
   known_spots = spots.all(clues)
   written.retain((topic, _) => belongs(clues, known_spots, topic.0, topic.1))
   Notes { written }
 }
 
-pub fn ticks_for(night: Night) -> List<Int> { @current.ticks.get(night) else [] }
+pub fn Register.ticks_for(self, night: Night) -> List<Int> { @ticks.get(night) else [] }
+
+fn belongs(clues: Clues, known_spots: [Spot], spot: Spot, mark: Mark) -> Bool {
+  known_spots.has(spot) and spot.accepts(clues, mark)
+}
 
 // A tab that was asleep may have missed another's saves, so it saves only what it has changed.
-type Change =
+pub type Change =
   | marks(clues: Clues, before: Sheet, after: Sheet)
   | notes(clues: Clues, before: Notes, after: Notes)
   | tick(statement: Int, is_wanted: Bool)
   | stamp
 
-fn Register.apply(edit self, night: Night, change: Change) {
+pub fn Register.apply(edit self, night: Night, change: Change) {
   match change {
     :marks(clues, before, after) => {
-      var newest = @sheet(night, clues)
+      var newest = @sheet_for(night, clues)
       newest.repeat_change(before, after)
       @sheets[night] = newest.marks
     }
     :notes(clues, before, after) => {
-      var newest = @notes_on(night, clues)
+      var newest = @notes_for(night, clues)
       newest.repeat_change(before, after)
       @notes[night] = newest.written
     }
@@ -97,67 +88,8 @@ fn Register.apply(edit self, night: Night, change: Change) {
     :stamp => if not @solved.has(night) { @solved.push(night) }
   }
 
-  if change is not :stamp { @note_change(night) }
-}
-
-pub fn save_change(night: Night, clues: Clues, before: Sheet, after: Sheet) {
-  if before != after { save(night, :marks(clues, before, after)) }
-}
-
-pub fn save_notes(night: Night, clues: Clues, before: Notes, after: Notes) {
-  if before != after { save(night, :notes(clues, before, after)) }
-}
-
-pub fn save_tick(night: Night, statement: Int, is_wanted: Bool) {
-  save(night, :tick(statement, is_wanted))
-}
-
-pub fn save_solved(night: Night) { save(night, :stamp) }
-
-// Changes that show already, and are saved once this tab has caught up with the others.
-var held_back: List<(Night, Change)> = []
-
-pub live current = {
-  var whole = copy stored.value
-  for (night, change) in @held_back { whole.apply(night, change) }
-  whole
-}
-
-fn save(night: Night, change: Change) {
-  @held_back.push((night, change))
-  if not catch_up.running { save_held_back() }
-}
-
-fn save_held_back() {
-  changes = replace(edit @held_back, [])
-  if changes.is_empty() { return }
-  stored.change(it => for (night, change) in changes { it.apply(night, change) })
-}
-
-// A busy tab goes on reading the save as it was, and a write from there would undo what other tabs
-// have done since. Nobody can switch tabs and make a move in a quarter of a second.
-pub fn note_busy_since(start: MonotonicTime) {
-  if Clock.monotonic() - start > 250ms { catch_up() }
-}
-
-// The news comes in when the page is idle. One sleep might all be spent on drawing, so this waits
-// for several in a row that bring none.
-action catch_up() {
-  restart if running
-
-  var quiet_spells = 0
-  while quiet_spells < 5 {
-    heard = stored.outside_changes
-    await sleep(40ms)
-    quiet_spells = if stored.outside_changes == heard { quiet_spells + 1 } else { 0 }
-  }
-
-  save_held_back()
-}
-
-task save_on_leaving {
-  loop {
-    await Window.wait_for(["pagehide"])
-    save_held_back()
+  if change is not :stamp {
+    @changed.retain(other => other != night)
+    @changed.push(night)
   }
 }

@@ -2,6 +2,7 @@
 import storage
 import ../rules/venues { Night, NightNumber, Venue }
 import ./register { Register }
+import ./saving
 import ./stored
 
 // This is saved just after a puzzle is set, so it's kept apart from the work.
@@ -12,7 +13,7 @@ pub fn latest() -> Night { @last_opened.value }
 pub fn save_visit(night: Night) { @last_opened.change(it => it = night) }
 
 pub fn night_at(venue: Venue) -> Night {
-  last_begun(register.current, venue) else first_unsolved(venue)
+  last_begun(saving.current, venue) else first_unsolved(venue)
 }
 
 pub fn unsolved_after(night: Night) -> Night {
@@ -21,7 +22,7 @@ pub fn unsolved_after(night: Night) -> Night {
 
 fn first_unsolved(venue: Venue, from: NightNumber = 1) -> Night {
   var night = Night { venue, number: from }
-  while register.current.is_solved(night) { night = night.following() }
+  while saving.current.is_solved(night) { night = night.following() }
   night
 }
 

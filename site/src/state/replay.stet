@@ -4,7 +4,7 @@ import ../rules/verdict { Verdict }
 import ../scene/film { Film }
 import ./game
 import ./hand
-import ./register
+import ./saving
 
 pub data Showing { drill: Drill, film: Film, outcome: Verdict }
 
@@ -59,7 +59,7 @@ pub fn matches_list(place: Int) -> Bool? {
 task record_success {
   run while @is_triumph
 
-  register.save_solved(game.night)
+  saving.save_stamp(game.night)
 }
 
 task roll_film {

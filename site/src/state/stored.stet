@@ -1,5 +1,5 @@
-// The register as the browser's storage has it, and what's done about a damaged one. The rest of
-// the page reads and changes it through `register`.
+// The register as the browser's storage has it, and what's done about a damaged one. The work in
+// it is read and changed through `saving`.
 import json
 import storage
 import widgets/toasts

@@ -1,5 +1,7 @@
 import test_tabs { css, open_blank_tab, open_tab }
-import ../playing { Move, house, make_a_start, place, rub_out_everything, seagull, shown, spot, status, true_rooms }
+import ../playing {
+  Move, house, make_a_start, place, rub_out_everything, seagull, shown, spot, status, true_rooms,
+}
 
 with test_tabs
 

@@ -6,8 +6,8 @@ import ../rules/puzzle { Clues }
 import ../rules/venues { Venue }
 import ../scene/layout { Area, Layout }
 import ../state/game
-import ../state/register
 import ../state/reopening
+import ../state/saving
 import ../state/travel
 
 pub view Directory(on.close) {
@@ -32,14 +32,14 @@ pub view Directory(on.close) {
 
 view Listing(venue: Venue, on.choose) {
   is_here = venue == game.night.venue
-  night = if is_here and not register.current.is_solved(game.night) {
+  night = if is_here and not saving.current.is_solved(game.night) {
     game.night
   } else {
     reopening.night_at(venue)
   }
 
-  is_begun = register.current.is_begun(night)
-  solved = register.current.solved_at(venue)
+  is_begun = saving.current.is_begun(night)
+  solved = saving.current.solved_at(venue)
 
   <a
     class="listing venue-{venue.name}"

@@ -3,8 +3,8 @@ import ../rules/statements { Statement }
 import ../state/game
 import ../state/hand
 import ../state/porter
-import ../state/register
 import ../state/replay
+import ../state/saving
 import ./figure { Face }
 import ./help { FireNotice }
 
@@ -44,7 +44,7 @@ pub view Notebook() {
         <Testimony statement={statement} at={at}/>
       }
     </ul>
-    if register.current.is_solved(game.night) { <p class="stamp">"All accounted for"</p> }
+    if saving.current.is_solved(game.night) { <p class="stamp">"All accounted for"</p> }
     <FireNotice/>
   </aside>
 }
@@ -67,7 +67,7 @@ view Testimony(statement: Statement, at: Int) {
           type="checkbox"
           data-tip="Tick off"
           checked={game.ticks.has(at)}
-          on.change={register.save_tick(game.night, at, checked)}
+          on.change={saving.save_tick(game.night, at, checked)}
         />
       }
     </label>

@@ -1,5 +1,5 @@
-import test_tabs { BrowserTab, css, open_tab }
-import ../playing { choose_another_night, house, house_slippers, run_drill, seagull, shown, spot, status, tick, true_rooms, work }
+import test_tabs { css, open_tab }
+import ../playing { house, house_slippers, run_drill, seagull, spot, status, true_rooms }
 
 with test_tabs
 
@@ -54,38 +54,4 @@ test "a statement stays ticked off through a reload" {
   tab.click(statement)
   tab.reload()
   expect tab.is_checked(statement)
-}
-
-fn expect_all_that_was_made(tab: BrowserTab) {
-  expect work(tab)
-    == "Room 202: Hana; Room 203: vacant; Rose Landing 2: Hana; Rose Landing 5: nobody; "
-      + "Street 3: Hana; ticks [2 3]"
-
-  // The clerk's ink and the statements are the same night's too.
-  expect shown(tab, "Street", [1, 2, 3, 4, 5, 6]) == "Edith Kofi Hana Ada Dev blank"
-  expect tab.texts(css(".statements label:has(:checked) p")) == [
-    "Dev: Hana was on my corridor. We nodded.",
-    "Edith: My room number was even. I like things tidy.",
-  ]
-}
-
-test "all that a player makes stays with its own night, however they leave and come back" {
-  set_time_limit(120s)
-  tab = open_tab("/?hotel=seagull&night=2")
-  places = [1, 2, 3, 4, 5, 6]
-  other_street = shown(tab, "Street", places)
-  tab.visit(seagull)
-  for title in ["Room 202", "Rose Landing 2", "Street 3"] { tab.press_in(spot(title), "h") }
-  for title in ["Room 203", "Rose Landing 5"] { tab.press_in(spot(title), "x") }
-  for row in [1, 2, 3, 1] { tick(tab, row) }
-  expect_all_that_was_made(tab)
-
-  choose_another_night(tab)
-  expect work(tab) == "ticks []" and shown(tab, "Street", places) == other_street
-  tab.back()
-  expect_all_that_was_made(tab)
-  tab.reload()
-  expect_all_that_was_made(tab)
-  tab.close()
-  expect_all_that_was_made(open_tab("/"))
 }

@@ -1,6 +1,9 @@
 import random
 import test_tabs { BrowserTab, css, open_blank_tab, open_tab, wait }
-import ../playing { choose_another_night, house, note, place, run_drill, seagull, shown, spot, tick, true_rooms, type_on, work }
+import ../playing {
+  choose_another_night, house, note, place, run_drill, seagull, shown, spot, tick, true_rooms,
+  type_on, work,
+}
 
 with test_tabs
 
