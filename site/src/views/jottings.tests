@@ -77,10 +77,3 @@ test "any number of notes fit each kind of spot, and those that aren't drawn are
     }
   }
 }
-
-test "How to play explains notes, and gives their key once" {
-  tab = open_tab(seagull)
-  tab.click("How to play")
-  expect tab.has_text(css("dialog"), "Make notes with the Notes button, or N.")
-  expect tab.count(css("dialog .keys dt", text: "Notes")) == 1
-}

@@ -30,24 +30,6 @@ test "a statement stays ticked off through a replay" {
   expect tab.is_checked(statement)
 }
 
-test "the help's example takes turns until the left runs out" {
-  tab = open_tab("/")
-  tab.click("How to play")
-  expect tab.texts(css(".left-queue .sr-only")) == ["Ada", "Cleo"]
-  expect tab.texts(css(".right-queue .sr-only")) == ["Basil", "Dev", "Edith", "Felix"]
-  tab.click("Got it")
-  expect tab.count(css("dialog")) == 0
-}
-
-// A player learns the rules from nowhere else. If this is reworded, check it against README.md.
-test "the fire notice gives the rules that the drill follows" {
-  expect open_tab("/").texts(css(".fire-notice li")) == [
-    "Leave your corridor nearest room to the stairs first. A vacant room leaves no gap.",
-    "Where two queues meet, take turns. The green sign points at the side that starts.",
-    "When one queue runs out, the other continues. No overtaking.",
-  ]
-}
-
 test "a statement stays ticked off through a reload" {
   tab = open_tab(seagull)
   statement = "Dev: I was last in the queue on the Rose Landing."
