@@ -31,14 +31,14 @@ test "an address with a known hotel but no valid night opens that hotel" {
 test "a link to any hotel opens the published puzzle, and its answer is accepted" {
   set_time_limit(120s)
   venue = Venue.all[each(0..Venue.all.size)]
-  night = setter.set(venue, 999_999)
-  clues = night.clues
+  puzzle = setter.set(venue, 999_999)
+  clues = puzzle.clues
   tab = open_tab("/?hotel={venue.name}&night=999999")
   expect tab.texts(css(".roll li")) == clues.roll.map(listed => "{listed?.title else "Smudged"}")
   expect tab.texts(css(".statements p"))
     == clues.statements.map(it => "{it.speaker.title}: {it.words(clues.hotel)}")
 
-  solve(tab, night)
+  solve(tab, puzzle)
   run_drill(tab)
   expect status(tab).starts_with("All present and correct!")
   expect tab.texts(css(".ruling")).join("")

@@ -102,10 +102,10 @@ pub fn house_slippers(tab: BrowserTab) {
   }
 }
 
-pub fn solve(tab: BrowserTab, night: Puzzle) {
-  for room, sleeper in night.solution {
+pub fn solve(tab: BrowserTab, puzzle: Puzzle) {
+  for room, sleeper in puzzle.solution {
     guest = sleeper else continue
-    tab.press_in(spot("Room {night.clues.hotel.rooms[room].number}"), guest.initial())
+    tab.press_in(spot("Room {puzzle.clues.hotel.rooms[room].number}"), guest.initial())
   }
 }
 

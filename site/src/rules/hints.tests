@@ -6,33 +6,33 @@ import ./venues { Venue }
 
 test "hints alone lead to the solution, from a blank sheet or a wrong guess" {
   set_time_limit(120s)
-  night = setter.set(Venue.all[each(0..Venue.all.size)], each(3, 4))
-  var work = Sheet()
+  puzzle = setter.set(Venue.all[each(0..Venue.all.size)], each(3, 4))
+  var sheet = Sheet()
   if each(false, true) {
-    vacancy = night.solution.find(none) else panic("no vacancy")
-    work.put(:room(vacancy), :guest(night.clues.guests[0]))
-    expect next(night, work) == Hint { reason: :mistake, spots: [:room(vacancy)] }
+    vacancy = puzzle.solution.find(none) else panic("no vacancy")
+    sheet.put(:room(vacancy), :guest(puzzle.clues.guests[0]))
+    expect advise_on_marks(puzzle, sheet) == Hint { reason: :mistake, spots: [:room(vacancy)] }
   }
 
-  while next(night, work) is some(hint) { hint.apply(night, edit work) }
-  expect work.plan(night.clues) == night.solution
+  while advise_on_marks(puzzle, sheet) is some(hint) { hint.apply(puzzle, edit sheet) }
+  expect sheet.plan(puzzle.clues) == puzzle.solution
 }
 
 test "hints alone lead to the solution of any night at The Nightcap" (number: venues.NightNumber) {
-  night = setter.set(:nightcap, number)
-  var work = Sheet()
-  while next(night, work) is some(hint) { hint.apply(night, edit work) }
-  expect work.plan(night.clues) == night.solution
+  puzzle = setter.set(:nightcap, number)
+  var sheet = Sheet()
+  while advise_on_marks(puzzle, sheet) is some(hint) { hint.apply(puzzle, edit sheet) }
+  expect sheet.plan(puzzle.clues) == puzzle.solution
 }
 
 test "the first statement that a hint points to is about the lowest landing" {
-  night = setter.set(:insomnia, 1)
-  var work = Sheet()
-  while next(night, work) is some(hint) and hint.reason == :follows_from([]) {
-    hint.apply(night, edit work)
+  puzzle = setter.set(:insomnia, 1)
+  var sheet = Sheet()
+  while advise_on_marks(puzzle, sheet) is some(hint) and hint.reason == :follows_from([]) {
+    hint.apply(puzzle, edit sheet)
   }
 
-  expect next(night, work)?.reason
+  expect advise_on_marks(puzzle, sheet)?.reason
     == :follows_from([Statement { speaker: :gus, memory: :queue_of(8, 2) }])
 }
 
@@ -46,33 +46,33 @@ test "a hint that takes two statements says whose they are" {
 }
 
 // Whether these statements leave just one thing that could be at the spot.
-fn is_settled(night: Puzzle, possible: [Drill], used: [Statement], spot: Spot) -> Bool {
-  answer = spot.truth(night.clues.hotel.drill(night.solution))
+fn is_settled(puzzle: Puzzle, possible: [Drill], used: [Statement], spot: Spot) -> Bool {
+  answer = spot.truth(puzzle.clues.hotel.drill(puzzle.solution))
   possible.all(drill => {
-    spot.truth(drill) == answer or used.any(it => not it.holds(night.clues.hotel, drill))
+    spot.truth(drill) == answer or used.any(it => not it.holds(puzzle.clues.hotel, drill))
   })
 }
 
 // Pencils in one spot of each hint until the plan is done. Returns the most statements in any hint.
-fn follow_hints(night: Puzzle, edit rng: random.Rng) -> Int {
-  clues = night.clues
-  truth = clues.hotel.drill(night.solution)
-  var work = Sheet(), most = 0
+fn follow_hints(puzzle: Puzzle, edit rng: random.Rng) -> Int {
+  clues = puzzle.clues
+  truth = clues.hotel.drill(puzzle.solution)
+  var sheet = Sheet(), most = 0
   var possible =
     search.plans(clues.hotel.wing, clues.guests, clues.roll).map(plan => clues.hotel.drill(plan))
-  while next(night, work) is some(hint) {
+  while advise_on_marks(puzzle, sheet) is some(hint) {
     :follows_from(used) = hint.reason else panic("there's no mistake")
     most = max(most, used.size)
     for spot in hint.spots {
-      expect work.shown(clues, spot) is none
-      expect is_settled(night, possible, used, spot)
+      expect sheet.shown(clues, spot) is none
+      expect is_settled(puzzle, possible, used, spot)
       for spare in used {
-        expect not is_settled(night, possible, used.filter(it => it != spare), spot)
+        expect not is_settled(puzzle, possible, used.filter(it => it != spare), spot)
       }
     }
 
     chosen = rng.choice(hint.spots) else panic("the hint has no spots")
-    work.put(chosen, chosen.truth(truth))
+    sheet.put(chosen, chosen.truth(truth))
     possible.retain(drill => chosen.truth(drill) == chosen.truth(truth))
   }
 
@@ -93,12 +93,12 @@ test "a hint names enough statements to settle each of its spots, and none to sp
 
 test "with a note on everyone everywhere, the porter rubs out just the nots that deny the truth" {
   set_time_limit(120s)
-  night = setter.set(Venue.all[each(0..Venue.all.size)], 1)
-  truth = night.clues.hotel.drill(night.solution)
+  puzzle = setter.set(Venue.all[each(0..Venue.all.size)], 1)
+  truth = puzzle.clues.hotel.drill(puzzle.solution)
   var noted = Notes {}, maybes = Notes {}, true_nots = Notes {}, wrong = List<Spot>()
-  for spot in spots.all(night.clues) {
-    for about in night.clues.guests.map(guest => spots.Mark.guest(guest)) + [spots.Mark.nobody] {
-      if not spot.accepts(night.clues, about) { continue }
+  for spot in spots.all(puzzle.clues) {
+    for about in puzzle.clues.guests.map(guest => spots.Mark.guest(guest)) + [spots.Mark.nobody] {
+      if not spot.accepts(puzzle.clues, about) { continue }
       maybes.written[(spot, about)] = :maybe
       noted.written[(spot, about)] = :denied
       if about == spot.truth(truth) {
@@ -110,10 +110,10 @@ test "with a note on everyone everywhere, the porter rubs out just the nots that
   }
 
   hint = Hint { reason: :wrong_note, spots: wrong }
-  expect advise(night, Sheet(), noted) == hint
-  hint.rub_out_notes(night, Sheet(), edit noted)
+  expect advise(puzzle, Sheet(), noted) == hint
+  hint.rub_out_notes(puzzle, Sheet(), edit noted)
   expect noted == true_nots
   for harmless in [maybes, true_nots] {
-    expect advise(night, Sheet(), harmless) == next(night, Sheet())
+    expect advise(puzzle, Sheet(), harmless) == advise_on_marks(puzzle, Sheet())
   }
 }

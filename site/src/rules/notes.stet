@@ -20,42 +20,42 @@ pub data Notes { written: Map<Topic, Note> = Map() }
 pub fn Notes.get(self, spot: Spot, about: Mark) -> Note? { @written.get((spot, about)) }
 
 // A mark hides its spot's notes, and a guest's mark hides the notes on them all along that row.
-pub spec fn is_hidden(work: Sheet, spot: Spot, about: Mark) -> Bool {
-  any marked, mark in work.marks {
+pub spec fn is_hidden(sheet: Sheet, spot: Spot, about: Mark) -> Bool {
+  any marked, mark in sheet.marks {
     marked == spot or (mark == about and mark != :nobody and marked.shares_row(spot))
   }
 }
 
 // The spot whose mark would hide such a note.
-pub fn hidden_by(work: Sheet, spot: Spot, about: Mark) -> Spot? {
-  claim (result is not none) == is_hidden(work, spot, about)
+pub fn hidden_by(sheet: Sheet, spot: Spot, about: Mark) -> Spot? {
+  claim (result is not none) == is_hidden(sheet, spot, about)
 
-  if work.marks.has(spot) { return spot }
-  if about is :guest(guest) { work.find(guest, spot) } else { none }
+  if sheet.marks.has(spot) { return spot }
+  if about is :guest(guest) { sheet.find(guest, spot) } else { none }
 }
 
-pub fn Notes.shown(self, work: Sheet, spot: Spot, about: Mark) -> Note? {
+pub fn Notes.shown(self, sheet: Sheet, spot: Spot, about: Mark) -> Note? {
   note = try @get(spot, about)
-  if hidden_by(work, spot, about) is none { note } else { none }
+  if hidden_by(sheet, spot, about) is none { note } else { none }
 }
 
 // The maybes and then the nots, each alphabetically with nobody last.
-pub fn Notes.shown_at(self, work: Sheet, spot: Spot) -> List<(Mark, Note)> {
+pub fn Notes.shown_at(self, sheet: Sheet, spot: Spot) -> List<(Mark, Note)> {
   claim every about: Mark {
     every note: Note {
-      result.has((about, note)) == (@get(spot, about) == note and not is_hidden(work, spot, about))
+      result.has((about, note)) == (@get(spot, about) == note and not is_hidden(sheet, spot, about))
     }
   }
 
   subjects = Guest.all.map(guest => Mark.guest(guest)) + [Mark.nobody]
-  found = subjects.filter_map(about => @shown(work, spot, about).map(note => (about, note)))
+  found = subjects.filter_map(about => @shown(sheet, spot, about).map(note => (about, note)))
   found.sorted_by(((_, note)) => Int(note))
 }
 
 // Goes from none to "maybe", to "not", and back to none. A hidden note stays as it is.
-pub fn Notes.step(edit self, work: Sheet, spot: Spot, about: Mark) {
+pub fn Notes.step(edit self, sheet: Sheet, spot: Spot, about: Mark) {
   spec was = (old self).get(spot, about)
-  claim if is_hidden(work, spot, about) {
+  claim if is_hidden(sheet, spot, about) {
     identical(self, old self)
   } else {
     (@get(spot, about) == :maybe) == (was is none)
@@ -66,7 +66,7 @@ pub fn Notes.step(edit self, work: Sheet, spot: Spot, about: Mark) {
     other == (spot, about) or @written.get(other) == (old @written).get(other)
   }
 
-  if hidden_by(work, spot, about) is not none { return }
+  if hidden_by(sheet, spot, about) is not none { return }
   match @get(spot, about) {
     none => @written[(spot, about)] = :maybe
     some(:maybe) => @written[(spot, about)] = :denied
@@ -75,16 +75,16 @@ pub fn Notes.step(edit self, work: Sheet, spot: Spot, about: Mark) {
 }
 
 // Clears the notes that a spot shows, and keeps those that are hidden there.
-pub fn Notes.clear_shown(edit self, work: Sheet, spot: Spot) {
+pub fn Notes.clear_shown(edit self, sheet: Sheet, spot: Spot) {
   claim every topic: Topic {
-    if topic.0 == spot and not is_hidden(work, spot, topic.1) {
+    if topic.0 == spot and not is_hidden(sheet, spot, topic.1) {
       not @written.has(topic)
     } else {
       @written.get(topic) == (old @written).get(topic)
     }
   }
 
-  @written.retain((topic, _) => topic.0 != spot or hidden_by(work, spot, topic.1) is not none)
+  @written.retain((topic, _) => topic.0 != spot or hidden_by(sheet, spot, topic.1) is not none)
 }
 
 // Makes the change that turned `before` into `after`, among notes that may have other work in them.

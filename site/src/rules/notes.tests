@@ -24,25 +24,25 @@ test "a spot lists its maybes and then its nots, each alphabetically with nobody
 }
 
 test "a guest's mark hides the notes on them in its own row, and a vacancy only its own spot's" {
-  var work = Sheet()
-  work.put(:room(0), :guest(:ada))
-  work.put(:room(1), :nobody)
-  work.put(:queue(0, 0), :guest(:basil))
-  expect hidden_by(work, :room(0), :nobody) == :room(0)
-  expect hidden_by(work, :room(1), :guest(:basil)) == :room(1)
-  expect hidden_by(work, :room(2), :guest(:ada)) == :room(0)
-  expect hidden_by(work, :queue(0, 1), :guest(:basil)) == :queue(0, 0)
-  expect hidden_by(work, :room(2), :nobody) is none
-  expect hidden_by(work, :queue(0, 1), :guest(:ada)) is none
-  expect hidden_by(work, :queue(1, 0), :guest(:basil)) is none
+  var sheet = Sheet()
+  sheet.put(:room(0), :guest(:ada))
+  sheet.put(:room(1), :nobody)
+  sheet.put(:queue(0, 0), :guest(:basil))
+  expect hidden_by(sheet, :room(0), :nobody) == :room(0)
+  expect hidden_by(sheet, :room(1), :guest(:basil)) == :room(1)
+  expect hidden_by(sheet, :room(2), :guest(:ada)) == :room(0)
+  expect hidden_by(sheet, :queue(0, 1), :guest(:basil)) == :queue(0, 0)
+  expect hidden_by(sheet, :room(2), :nobody) is none
+  expect hidden_by(sheet, :queue(0, 1), :guest(:ada)) is none
+  expect hidden_by(sheet, :queue(1, 0), :guest(:basil)) is none
 }
 
 test "a hidden note is neither stepped nor cleared" {
-  var notes = Notes {}, work = Sheet()
-  for guest in [Guest.ada, Guest.basil] { notes.step(work, :room(2), :guest(guest)) }
-  work.put(:room(0), :guest(:ada))
-  notes.step(work, :room(2), :guest(:ada))
-  notes.clear_shown(work, :room(2))
-  expect notes.shown_at(work, :room(2)).is_empty()
+  var notes = Notes {}, sheet = Sheet()
+  for guest in [Guest.ada, Guest.basil] { notes.step(sheet, :room(2), :guest(guest)) }
+  sheet.put(:room(0), :guest(:ada))
+  notes.step(sheet, :room(2), :guest(:ada))
+  notes.clear_shown(sheet, :room(2))
+  expect notes.shown_at(sheet, :room(2)).is_empty()
   expect notes.shown_at(Sheet(), :room(2)) == [(:guest(:ada), :maybe)]
 }

@@ -14,15 +14,15 @@ const nights = [1, 2, 3, 4, 5, 6, 7, 8, 365, 999_999]
 
 // Rooms and landings are in the order by which saved marks refer to them. A statement's wording is
 // left out, since that's free to improve.
-fn summary(night: Puzzle) -> Text {
-  building = night.clues.hotel
+fn summary(puzzle: Puzzle) -> Text {
+  building = puzzle.clues.hotel
   rooms = List.filled_by(building.rooms.size, room => {
-    "{building.rooms[room].number}{initial_or(night.solution[room], "-")}"
+    "{building.rooms[room].number}{initial_or(puzzle.solution[room], "-")}"
   })
 
   signs = building.landings.map(it => "{it.first.name} from {building.rooms[it.first_room].number}")
-  roll = night.clues.roll.map(listed => initial_or(listed, "?"))
-  said = night.clues.statements.map(shorthand)
+  roll = puzzle.clues.roll.map(listed => initial_or(listed, "?"))
+  said = puzzle.clues.statements.map(shorthand)
   "{rooms.join(" ")} | {signs.join(", ")} | {roll.join("")} | {said.join(", ")}"
 }
 

@@ -10,8 +10,8 @@ import ./venues { Venue }
 import ./wings { Plan }
 
 // A night always has the same puzzle, so that it can be shared or come back to.
-pub fn set(venue: Venue, night: Int) -> Puzzle {
-  var rng = random.stream(night, venue.stream)
+pub fn set(venue: Venue, number: Int) -> Puzzle {
+  var rng = random.stream(number, venue.stream)
   loop {
     if attempt(venue, edit rng) is some(found) { return found }
   }

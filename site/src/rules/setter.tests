@@ -54,8 +54,8 @@ test "The Nightcap's two signs are each posted both ways, whichever way the othe
   expect Set.of(signs).size == 4
 }
 
-test "a night's puzzle is always the same" (night: Int) {
-  expect set(:slippers, night) == set(:slippers, night)
+test "a night's puzzle is always the same" (number: Int) {
+  expect set(:slippers, number) == set(:slippers, number)
 }
 
 expect set(:seagull, 1).solution != set(:seagull, 2).solution

@@ -60,13 +60,13 @@ pub fn Sheet.swap(edit self, from: Spot, to: Spot) {
   if displaced is some(mark) { @put(from, mark) }
 }
 
-// Makes the change that turned `before` into `after`, on a sheet that may have other work on it.
+// Makes the change that turned `before` into `after`, on a sheet that may have other marks on it.
 pub fn Sheet.repeat_change(edit self, before: Sheet, after: Sheet) {
   claim every spot: Spot {
     if before.marks.get(spot) != after.marks.get(spot) { @marks.get(spot) == after.marks.get(spot) }
   }
 
-  // The other work stays, unless it's a guest who has been put somewhere else in that row.
+  // Another mark stays, unless it's a guest who has been put somewhere else in that row.
   claim every spot: Spot {
     if before.marks.get(spot) == after.marks.get(spot)
         and @marks.get(spot) != (old @marks).get(spot) {

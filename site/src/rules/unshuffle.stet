@@ -8,9 +8,9 @@ import ./spots { Spot }
 import ./wings
 
 // The queue as it's penciled in. A blank is someone unknown, and a crossed place is left out.
-pub fn line(clues: Clues, work: Sheet, landing: Int) -> List<Guest?> {
-  places = spots.along(clues, :landing(landing)).filter(spot => work.marks.get(spot) != :nobody)
-  places.map(spot => work.guest_at(clues, spot))
+pub fn line(clues: Clues, sheet: Sheet, landing: Int) -> List<Guest?> {
+  places = spots.along(clues, :landing(landing)).filter(spot => sheet.marks.get(spot) != :nobody)
+  places.map(spot => sheet.guest_at(clues, spot))
 }
 
 // How many of `size` guests could have come from the left, given the space on each side.
@@ -30,35 +30,35 @@ pub fn left_sizes(clues: Clues, landing: Int, size: Int) -> List<Int> {
   sizes
 }
 
-pub fn send_up(clues: Clues, edit work: Sheet, landing: Int, left_size: Int) {
+pub fn send_up(clues: Clues, edit sheet: Sheet, landing: Int, left_size: Int) {
   stairs = clues.hotel.landings[landing]
-  merged = line(clues, work, landing)
+  merged = line(clues, sheet, landing)
   (left, right) = wings.send_back(merged, stairs.first, left_size)
-  fill(clues, edit work, stairs.left, left, merged)
-  fill(clues, edit work, stairs.right, right, merged)
+  fill(clues, edit sheet, stairs.left, left, merged)
+  fill(clues, edit sheet, stairs.right, right, merged)
 }
 
-fn fill(clues: Clues, edit work: Sheet, source: Source, queue: [Guest?], merged: [Guest?]) {
+fn fill(clues: Clues, edit sheet: Sheet, source: Source, queue: [Guest?], merged: [Guest?]) {
   places = spots.along(clues, source)
-  uncrossed = places.filter(spot => work.marks.get(spot) != :nobody)
+  uncrossed = places.filter(spot => sheet.marks.get(spot) != :nobody)
 
   // A corridor keeps the player's vacancies, as long as they leave enough rooms.
   usable = if source is :corridor(_) and uncrossed.size >= queue.size {
-    in_dealing_order(clues, work, uncrossed, queue, merged)
+    in_dealing_order(clues, sheet, uncrossed, queue, merged)
   } else {
     places
   }
 
   for at, spot in usable {
     if queue.get(at) is some(some(guest)) {
-      work.put(spot, :guest(guest))
+      sheet.put(spot, :guest(guest))
     } else if at < queue.size {
-      could_be_them = work.guest_at(clues, spot) is some(guess) and could_be(guess, none, merged)
-      if not could_be_them { work.rub_out(spot) }
+      could_be_them = sheet.guest_at(clues, spot) is some(guess) and could_be(guess, none, merged)
+      if not could_be_them { sheet.rub_out(spot) }
     } else if source is :landing(_) {
-      work.put(spot, :nobody)
+      sheet.put(spot, :nobody)
     } else if uncrossed.has(spot) {
-      work.rub_out(spot)
+      sheet.rub_out(spot)
     }
   }
 }
@@ -72,13 +72,13 @@ fn could_be(guess: Guest, member: Guest?, merged: [Guest?]) -> Bool {
 // are already there, it takes the nearest.
 fn in_dealing_order(
   clues: Clues,
-  work: Sheet,
+  sheet: Sheet,
   rooms: [Spot],
   queue: [Guest?],
   merged: [Guest?],
 ) -> List<Spot> {
   staying: List<Guest?> = rooms.map(spot => {
-    guess = try work.guest_at(clues, spot)
+    guess = try sheet.guest_at(clues, spot)
     if queue.any(member => could_be(guess, member, merged)) { guess } else { none }
   })
 

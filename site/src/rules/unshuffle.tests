@@ -8,37 +8,37 @@ test "with the vacancies marked, the right splits deal everyone home, over any w
   venue: Venue,
   seed: Int,
 ) {
-  var rng = random.new(seed), work = Sheet()
+  var rng = random.new(seed), sheet = Sheet()
   (clues, drill) = shuffled_night(venue, edit rng)
   for spot in spots.all(clues) {
     if spot is :room(_) and spot.truth(drill) == :nobody {
-      work.put(spot, :nobody)
+      sheet.put(spot, :nobody)
     } else if not spot.is_in_street(clues) {
-      work.put(spot, :guest(clues.guests[rng.below(clues.guests.size)]))
+      sheet.put(spot, :guest(clues.guests[rng.below(clues.guests.size)]))
     }
   }
 
   for landing, stairs in reverse clues.hotel.landings {
     from_left = spots.along(clues, stairs.left).count(spot => spot.truth(drill) != :nobody)
-    expect left_sizes(clues, landing, line(clues, work, landing).size).has(from_left)
-    send_up(clues, edit work, landing, from_left)
+    expect left_sizes(clues, landing, line(clues, sheet, landing).size).has(from_left)
+    send_up(clues, edit sheet, landing, from_left)
   }
 
-  for spot in spots.all(clues) { expect work.shown(clues, spot) == spot.truth(drill) }
+  for spot in spots.all(clues) { expect sheet.shown(clues, spot) == spot.truth(drill) }
 }
 
 test "dealing clears old guesses from the two sides, and leaves the floors above alone" {
   clues = spots.sample_clues
-  var work = Sheet()
-  work.put(:room(2), :guest(:felix))
-  work.put(:room(7), :guest(:dev))
-  work.put(:queue(0, 0), :guest(:ada))
-  work.put(:queue(0, 1), :nobody)
+  var sheet = Sheet()
+  sheet.put(:room(2), :guest(:felix))
+  sheet.put(:room(7), :guest(:dev))
+  sheet.put(:queue(0, 0), :guest(:ada))
+  sheet.put(:queue(0, 1), :nobody)
 
   // The Rose Landing gets a smudge, Cleo, another smudge and Dev.
-  send_up(clues, edit work, clues.hotel.street(), 2)
-  expect line(clues, work, 0) == [none, :cleo, none, :dev]
-  expect work.plan(clues) == [:ada, :basil, none, none, none, none, none, :dev]
+  send_up(clues, edit sheet, clues.hotel.street(), 2)
+  expect line(clues, sheet, 0) == [none, :cleo, none, :dev]
+  expect sheet.plan(clues) == [:ada, :basil, none, none, none, none, none, :dev]
 }
 
 fn smudged_night(venue: Venue, edit rng: random.Rng) -> (Clues, Drill) {
@@ -51,44 +51,46 @@ test "with the vacancies marked, a right split loses no right mark, and adds no 
   venue: Venue,
   seed: Int,
 ) {
-  var rng = random.new(seed), work = Sheet()
+  var rng = random.new(seed), sheet = Sheet()
   (clues, drill) = smudged_night(venue, edit rng)
   for spot in spots.all(clues) {
     mark = spot.truth(drill)
-    if spot.accepts(clues, mark) and (mark == :nobody or rng.below(2) == 0) { work.put(spot, mark) }
+    if spot.accepts(clues, mark) and (mark == :nobody or rng.below(2) == 0) {
+      sheet.put(spot, mark)
+    }
   }
 
-  before = copy work.marks
+  before = copy sheet.marks
   landing = rng.below(clues.hotel.landings.size)
   left = spots.along(clues, clues.hotel.landings[landing].left)
-  send_up(clues, edit work, landing, left.count(spot => spot.truth(drill) != :nobody))
-  for spot, mark in before { expect work.marks.get(spot) == mark }
-  for spot, mark in work.marks { expect mark == spot.truth(drill) }
+  send_up(clues, edit sheet, landing, left.count(spot => spot.truth(drill) != :nobody))
+  for spot, mark in before { expect sheet.marks.get(spot) == mark }
+  for spot, mark in sheet.marks { expect mark == spot.truth(drill) }
 }
 
 test "under any split, a vacancy is given up only to someone who needs the room" (
   venue: Venue,
   seed: Int,
 ) {
-  var rng = random.new(seed), work = Sheet()
+  var rng = random.new(seed), sheet = Sheet()
   (clues, drill) = shuffled_night(venue, edit rng)
   crossed = spots.all(clues).filter(spot => spot is :room(_) and rng.below(2) == 0)
-  for spot in crossed { work.put(spot, :nobody) }
+  for spot in crossed { sheet.put(spot, :nobody) }
 
   landing = rng.below(clues.hotel.landings.size)
   for spot in spots.along(clues, :landing(landing)) {
-    if not spot.is_in_street(clues) { work.put(spot, spot.truth(drill)) }
+    if not spot.is_in_street(clues) { sheet.put(spot, spot.truth(drill)) }
   }
 
   (stairs, size) = (clues.hotel.landings[landing], drill.queues[landing].size)
   from_left = rng.choice(left_sizes(clues, landing, size)) else panic("there's no split")
-  send_up(clues, edit work, landing, from_left)
+  send_up(clues, edit sheet, landing, from_left)
   for (side, arrivals) in [(stairs.left, from_left), (stairs.right, size - from_left)] {
     places = spots.along(clues, side)
     is_short = places.count(spot => not crossed.has(spot)) < arrivals
     for spot in places.filter(it => crossed.has(it)) {
-      expect work.marks.get(spot) == :nobody
-        or (is_short and work.guest_at(clues, spot) is not none)
+      expect sheet.marks.get(spot) == :nobody
+        or (is_short and sheet.guest_at(clues, spot) is not none)
     }
   }
 }
@@ -101,17 +103,17 @@ test "on a sheet with no wrong marks, a true split moves no mark and rubs none o
   (clues, drill) = smudged_night(venue, edit rng)
   for landing, stairs in clues.hotel.landings {
     // The true split is on offer only once the places past the queue's end are crossed out.
-    var work = Sheet()
+    var sheet = Sheet()
     for spot in spots.all(clues) {
       mark = spot.truth(drill)
       is_past_end = mark == :nobody and spot.shares_row(:queue(landing, 0))
-      if spot.accepts(clues, mark) and (is_past_end or rng.below(2) == 0) { work.put(spot, mark) }
+      if spot.accepts(clues, mark) and (is_past_end or rng.below(2) == 0) { sheet.put(spot, mark) }
     }
 
-    before = copy work.marks
+    before = copy sheet.marks
     from_left = spots.along(clues, stairs.left).count(spot => spot.truth(drill) != :nobody)
-    send_up(clues, edit work, landing, from_left)
-    for spot, mark in before { expect work.marks.get(spot) == mark }
+    send_up(clues, edit sheet, landing, from_left)
+    for spot, mark in before { expect sheet.marks.get(spot) == mark }
   }
 }
 
@@ -148,24 +150,24 @@ test "under any split, on any sheet, each corridor is dealt as a search of all i
   venue: Venue,
   seed: Int,
 ) {
-  var rng = random.new(seed), work = Sheet()
+  var rng = random.new(seed), sheet = Sheet()
   (clues, drill) = smudged_night(venue, edit rng)
   for spot in spots.all(clues) {
     guess = Mark.guest(clues.guests[rng.below(clues.guests.size)])
     mark = [spot.truth(drill), spot.truth(drill), guess, :nobody][rng.below(4)]
-    if spot.accepts(clues, mark) and rng.below(3) > 0 { work.put(spot, mark) }
+    if spot.accepts(clues, mark) and rng.below(3) > 0 { sheet.put(spot, mark) }
   }
 
   for landing, stairs in clues.hotel.landings {
-    merged = line(clues, work, landing)
+    merged = line(clues, sheet, landing)
     for from_left in left_sizes(clues, landing, merged.size) {
-      var dealt = copy work
+      var dealt = copy sheet
       send_up(clues, edit dealt, landing, from_left)
       (left, right) = wings.send_back(merged, stairs.first, from_left)
       for (side, queue) in [(stairs.left, left), (stairs.right, right)] {
         if side is :landing(_) { continue }
         rooms = spots.along(clues, side)
-        held: List<Mark?> = rooms.map(spot => work.marks.get(spot))
+        held: List<Mark?> = rooms.map(spot => sheet.marks.get(spot))
         expect rooms.map(spot => dealt.marks.get(spot)) == dealt_slowly(held, queue, merged)
       }
     }

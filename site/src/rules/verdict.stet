@@ -1,5 +1,5 @@
 // The clerk's opinion of a plan, once its drill has been replayed.
-import ./puzzle { Puzzle, houses_everyone }
+import ./puzzle { Puzzle, everyone_is_outside_once, houses_everyone }
 import ./search
 import ./statements { Statement }
 import ./wings { Plan, leaving }
@@ -14,15 +14,15 @@ pub type Verdict {
   claim @is_solved == (@wrong_places.is_empty() and @objections.is_empty())
 
 // There's no verdict until every guest has a room, since no clue could be blamed for that.
-pub fn judge(night: Puzzle, plan: Plan) -> Verdict? {
-  require plan.size == night.clues.hotel.rooms.size
-  claim (result is not none) == houses_everyone(plan, night.clues.guests)
+pub fn judge(puzzle: Puzzle, plan: Plan) -> Verdict? {
+  require plan.size == puzzle.clues.hotel.rooms.size
+  claim (result is not none) == houses_everyone(plan, puzzle.clues.guests)
 
   // Only the clues are consulted, and yet they accept the true plan and nothing else.
-  claim (result is some(verdict) and verdict.is_solved) == (plan == night.solution)
+  claim (result is some(verdict) and verdict.is_solved) == (plan == puzzle.solution)
 
-  spec roll = night.clues.roll
-  spec building = night.clues.hotel
+  spec roll = puzzle.clues.roll
+  spec building = puzzle.clues.hotel
   claim if result is some(verdict) {
     verdict.wrong_places == range_list(0, roll.size).filter(place => {
       roll[place] is some(listed) and leaving(building.wing, plan).get(place) != listed
@@ -30,10 +30,10 @@ pub fn judge(night: Puzzle, plan: Plan) -> Verdict? {
   }
 
   claim if result is some(verdict) and building.drill(plan) returns replayed {
-    verdict.objections == night.clues.statements.filter(it => not it.holds(building, replayed))
+    verdict.objections == puzzle.clues.statements.filter(it => not it.holds(building, replayed))
   }
 
-  clues = night.clues
+  clues = puzzle.clues
   if not houses_everyone(plan, clues.guests) { return none }
   drill = clues.hotel.drill(plan)
   outside = drill.queues[clues.hotel.street()]
@@ -43,7 +43,7 @@ pub fn judge(night: Puzzle, plan: Plan) -> Verdict? {
   }
 
   // As many come out as under the true plan, so the list can only be wrong about a name.
-  proof puzzle.everyone_is_outside_once(clues, night.solution)
+  proof everyone_is_outside_once(clues, puzzle.solution)
   prove is_permutation(outside, clues.guests)
   prove outside.size == clues.roll.size
   prove wrong_places.is_empty() == search.agrees(clues.roll, outside)

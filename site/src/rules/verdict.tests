@@ -12,11 +12,11 @@ test words_for {
 }
 
 test "there's no verdict on a plan that leaves out a guest, repeats one or adds a stranger" {
-  night = setter.set(:slippers, 1)
-  expect judge(night, [none, :gus, :june, :hana, :felix, :cleo])?.is_solved == true
+  puzzle = setter.set(:slippers, 1)
+  expect judge(puzzle, [none, :gus, :june, :hana, :felix, :cleo])?.is_solved == true
 
   // Cleo is the smudge, and nobody mentions her, so the first two would cross no clue.
-  expect judge(night, [none, :gus, :june, :hana, :felix, none]) is none
-  expect judge(night, [none, :gus, :june, :hana, :felix, :ada]) is none
-  expect judge(night, [:cleo, :gus, :june, :hana, :felix, :cleo]) is none
+  expect judge(puzzle, [none, :gus, :june, :hana, :felix, none]) is none
+  expect judge(puzzle, [none, :gus, :june, :hana, :felix, :ada]) is none
+  expect judge(puzzle, [:cleo, :gus, :june, :hana, :felix, :cleo]) is none
 }

@@ -65,7 +65,7 @@ pub fn open(wanted: Night) {
   @history.clear()
 }
 
-pub fn change(make_change: fn(edit Sheet)) { take_step(it => make_change(edit it.sheet)) }
+pub fn change_marks(make_change: fn(edit Sheet)) { take_step(it => make_change(edit it.sheet)) }
 
 pub fn change_notes(make_change: fn(edit Notes)) { take_step(it => make_change(edit it.notes)) }
 

@@ -75,8 +75,8 @@ pub fn write(spot: Spot, mark: Mark) {
 
 pub fn delete(spot: Spot) {
   if not @is_noting { return rub_out(spot) }
-  work = game.sheet
-  game.change_notes(it => it.clear_shown(work, spot))
+  sheet = game.sheet
+  game.change_notes(it => it.clear_shown(sheet, spot))
 }
 
 // A guest moves within a row, and is copied from one row to another.
@@ -90,15 +90,15 @@ pub fn put_down(spot: Spot) {
   } else if not spot.accepts(game.clues, :guest(guest)) {
     refuse(not_allowed(:guest(guest)))
   } else if from is some(origin) and game.sheet.find(guest, spot) == origin {
-    game.change(sheet => sheet.swap(origin, spot))
+    game.change_marks(sheet => sheet.swap(origin, spot))
   } else {
-    game.change(sheet => sheet.put(spot, :guest(guest)))
+    game.change_marks(sheet => sheet.put(spot, :guest(guest)))
   }
 }
 
 pub fn rub_out(spot: Spot) {
   let_go()
-  game.change(sheet => sheet.rub_out(spot))
+  game.change_marks(sheet => sheet.rub_out(spot))
 }
 
 fn toggle_nobody(spot: Spot) {
@@ -108,21 +108,21 @@ fn toggle_nobody(spot: Spot) {
   } else if game.sheet.marks.get(spot) == :nobody {
     rub_out(spot)
   } else {
-    game.change(sheet => sheet.put(spot, :nobody))
+    game.change_marks(sheet => sheet.put(spot, :nobody))
   }
 }
 
 fn step_note(spot: Spot, about: Mark) {
-  (clues, work) = (game.clues, game.sheet)
+  (clues, sheet) = (game.clues, game.sheet)
   if about is :guest(guest) and spot.listed(clues) == guest {
     refuse("The clerk's list already has {guest.title} there.")
   } else if not spot.accepts(clues, about) {
     refuse(not_allowed(about))
-  } else if notes.hidden_by(work, spot, about) is some(marked) {
-    word = marked.word_for(work.marks[marked])
+  } else if notes.hidden_by(sheet, spot, about) is some(marked) {
+    word = marked.word_for(sheet.marks[marked])
     refuse("That note would be hidden, since {marked.title(clues)} is marked “{word}”.")
   } else {
-    game.change_notes(it => it.step(work, spot, about))
+    game.change_notes(it => it.step(sheet, spot, about))
   }
 }
 

@@ -44,12 +44,12 @@ pub fn dismiss() { @given = none }
 
 pub fn accept() {
   advice = @hint else return
-  night = game.puzzle
+  puzzle = game.puzzle
   if advice.reason == :wrong_note {
-    marked = game.sheet
-    game.change_notes(noted => advice.rub_out_notes(night, marked, edit noted))
+    sheet = game.sheet
+    game.change_notes(noted => advice.rub_out_notes(puzzle, sheet, edit noted))
   } else {
-    game.change(work => advice.apply(night, edit work))
+    game.change_marks(sheet => advice.apply(puzzle, edit sheet))
   }
 
   dismiss()

@@ -12,7 +12,7 @@ var pointer_down_at: F64? = none
 
 var night_drawn_at = 0.0
 
-task note_new_night {
+task time_new_night {
   restart on game.night
 
   await next_draw()

@@ -46,7 +46,7 @@ view Splitter(landing: Int, on.close) {
 
   fn pencil_in() {
     (clues, size) = (game.clues, @left_size)
-    game.change(sheet => unshuffle.send_up(clues, edit sheet, landing, size))
+    game.change_marks(sheet => unshuffle.send_up(clues, edit sheet, landing, size))
     on.close()
   }
 
