@@ -19,15 +19,15 @@ pub live clues = @puzzle.clues
 pub live scene = Layout(@clues)
 pub live frame = @scene.frame()
 
-// What Undo and Redo step through. Ticking isn't a step, so the only ticks here are those that each
-// `clear` has taken, added at the end.
-pub data Work { sheet: Sheet, notes: Notes, cleared_ticks: List<Int> = [] }
+// One step of the history: the marks and notes as it left them, and any ticks that it rubbed out.
+// Ticking isn't itself a step, so Undo and Redo leave all other ticks alone.
+pub data Step { sheet: Sheet, notes: Notes, unticked: List<Int> = [] }
 
-var work = saved_work()
-pub var history = undo.History<Work>.new()
+var last_step = as_saved()
+pub var history = undo.History<Step>.new()
 
-pub live sheet = @work.sheet
-pub live notes = @work.notes
+pub live sheet = @last_step.sheet
+pub live notes = @last_step.notes
 pub live ticks = saving.current.ticks_for(@night)
 
 pub live plan = @sheet.plan(@clues)
@@ -51,8 +51,9 @@ pub fn night_in_address() -> Night? {
   Night { venue, number: try NightNumber.of(number) }
 }
 
-fn saved_work() -> Work {
-  Work {
+// Where a history begins.
+fn as_saved() -> Step {
+  Step {
     sheet: saving.current.sheet_for(@night, @clues),
     notes: saving.current.notes_for(@night, @clues),
   }
@@ -61,7 +62,7 @@ fn saved_work() -> Work {
 pub fn open(wanted: Night) {
   @night = wanted
   @opened_at = Clock.monotonic()
-  @work = saved_work()
+  @last_step = as_saved()
   @history.clear()
 }
 
@@ -69,37 +70,42 @@ pub fn change_marks(make_change: fn(edit Sheet)) { take_step(it => make_change(e
 
 pub fn change_notes(make_change: fn(edit Notes)) { take_step(it => make_change(edit it.notes)) }
 
+pub fn set_tick(statement: Int, is_wanted: Bool) { saving.save_tick(@night, statement, is_wanted) }
+
 pub fn clear() {
-  ticked = copy @ticks
   take_step(it => {
     it.sheet = Sheet()
     it.notes = Notes {}
-    it.cleared_ticks.extend(ticked)
-  })
+  }, unticked: copy @ticks)
 }
 
-fn take_step(step: fn(edit Work)) {
-  before = copy @work
-  @history.change(edit @work, step)
-  save_since(before)
+fn take_step(make_change: fn(edit Step), unticked: [Int] = []) {
+  before = copy @last_step
+  make_change(edit @last_step)
+  if @last_step == before and unticked.is_empty() { return }
+  @last_step.unticked = unticked
+  @history.record(before)
+  save_marks_and_notes(before)
+  for statement in unticked { set_tick(statement, false) }
 }
 
 pub fn undo_change() {
-  before = copy @work
-  if @history.undo(edit @work) { save_since(before) }
+  undone = copy @last_step
+  if not @history.undo(edit @last_step) { return }
+  save_marks_and_notes(undone)
+  for statement in undone.unticked { set_tick(statement, true) }
 }
 
 pub fn redo_change() {
-  before = copy @work
-  if @history.redo(edit @work) { save_since(before) }
+  before = copy @last_step
+  if not @history.redo(edit @last_step) { return }
+  save_marks_and_notes(before)
+  for statement in @last_step.unticked { set_tick(statement, false) }
 }
 
-fn save_since(before: Work) {
+fn save_marks_and_notes(before: Step) {
   saving.save_marks(@night, @clues, before.sheet, @sheet)
   saving.save_notes(@night, @clues, before.notes, @notes)
-  in_both = min(before.cleared_ticks.size, @work.cleared_ticks.size)
-  for statement in before.cleared_ticks[in_both..] { saving.save_tick(@night, statement, true) }
-  for statement in @work.cleared_ticks[in_both..] { saving.save_tick(@night, statement, false) }
 }
 
 task remember_night {
@@ -113,9 +119,9 @@ task remember_night {
 task follow_other_tabs {
   restart on stored.outside_changes
 
-  theirs = saved_work()
+  theirs = as_saved()
   if theirs.sheet != @sheet or theirs.notes != @notes {
-    @work = theirs
+    @last_step = theirs
     @history.clear()
   }
 }

@@ -67,7 +67,7 @@ view Testimony(statement: Statement, at: Int) {
           type="checkbox"
           data-tip="Tick off"
           checked={game.ticks.has(at)}
-          on.change={saving.save_tick(game.night, at, checked)}
+          on.change={game.set_tick(at, checked)}
         />
       }
     </label>
