@@ -87,7 +87,7 @@ fn plans_giving(wing: Wing, queue: [Guest]) -> List<Plan> {
     }
 
     if left_size > left.room_count() or queue.size - left_size > right.room_count() { continue }
-    (from_left, from_right) = wings.send_back(queue, first, left_size)
+    (from_left, from_right) = wings.unmerge(queue, first, left_size)
     found.append(pairings(plans_giving(left, from_left), plans_giving(right, from_right)))
     prove every plan: Plan {
       if plan.size == rooms_in(wing)

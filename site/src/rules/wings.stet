@@ -73,7 +73,7 @@ pub fn Wing.queue(self, plan: [Guest?]) -> Queue {
 }
 
 // Returns the queues on the left and the right of the stairs that `merged` came down.
-pub fn send_back<T: Copy + Equal>(merged: [T], first: Side, left_size: Int) -> (List<T>, List<T>) {
+pub fn unmerge<T: Copy + Equal>(merged: [T], first: Side, left_size: Int) -> (List<T>, List<T>) {
   require 0 <= left_size <= merged.size
   claim result.0.size == left_size
   claim if first == :left { identical(alternated(result.0, result.1), merged) }

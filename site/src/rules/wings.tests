@@ -17,7 +17,7 @@ test "an empty room doesn't use up its side's turn" {
 
 test "a queue is sent back to the sides that it came from" {
   merged: Queue = [:cleo, :ada, :dev, :edith]
-  expect send_back(merged, :right, 1) == ([:ada], [:cleo, :dev, :edith])
-  expect send_back(merged, :left, 1) == ([:cleo], [:ada, :dev, :edith])
-  expect send_back(merged, :left, 2) == ([:cleo, :dev], [:ada, :edith])
+  expect unmerge(merged, :right, 1) == ([:ada], [:cleo, :dev, :edith])
+  expect unmerge(merged, :left, 1) == ([:cleo], [:ada, :dev, :edith])
+  expect unmerge(merged, :left, 2) == ([:cleo, :dev], [:ada, :edith])
 }

@@ -62,7 +62,7 @@ fn places_by_side(hotel: Hotel, drill: Drill, landing: Int, side: Side) -> (List
   stairs = hotel.landings[landing]
   left_rooms = drill.plan[stairs.first_room..stairs.first_room + hotel.rooms_behind(stairs.left)]
   places = List.filled_by(drill.queues[landing].size, place => place)
-  (left, right) = wings.send_back(places, stairs.first, left_rooms.count(it => it is not none))
+  (left, right) = wings.unmerge(places, stairs.first, left_rooms.count(it => it is not none))
   if side == :left { (left, right) } else { (right, left) }
 }
 

@@ -8,11 +8,11 @@ import ../state/hand { Held }
 import ../state/keys
 import ../state/porter
 import ./carrying
+import ./deal_dialog { StairsButton }
 import ./figure { Figure }
 import ./fittings { Door, Outline }
 import ./jottings { Jottings }
 import ./overlay { Overlay }
-import ./sending_up { StairsButton }
 
 live first_hinted: Spot? = porter.hint?.spots.first()
 

@@ -4,14 +4,14 @@ import ../rules/wings { Side }
 import ./figure { Portrait }
 import ./fittings { Outline }
 
-pub view MergeDiagram(line: [Guest?], first: Side, left_size: Int) {
-  (left, right) = wings.send_back(List.filled_by(line.size, place => place), first, left_size)
+pub view MergeDiagram(below: [Guest?], first: Side, left_size: Int) {
+  (left, right) = wings.unmerge(List.filled_by(below.size, place => place), first, left_size)
 
   <div class="diagram">
     <div class="upstairs">
       <ol class="left-queue" aria-label="From the left" style.flex-grow={left.size}>
         for place in left {
-          <Member guest={line[place]} place={place} side={:left}/>
+          <Member guest={below[place]} place={place} side={:left}/>
         }
       </ol>
       <span class="signpost">
@@ -19,13 +19,13 @@ pub view MergeDiagram(line: [Guest?], first: Side, left_size: Int) {
       </span>
       <ol class="right-queue" aria-label="From the right" style.flex-grow={right.size}>
         for place in right {
-          <Member guest={line[place]} place={place} side={:right}/>
+          <Member guest={below[place]} place={place} side={:right}/>
         }
       </ol>
     </div>
     <p>"come down the stairs as"</p>
     <ol class="merged-queue" aria-label="Together">
-      for place, guest in line key place {
+      for place, guest in below key place {
         <Member guest={guest} place={place} side={if left.has(place) { :left } else { :right }}/>
       }
     </ol>

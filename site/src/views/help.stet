@@ -33,7 +33,7 @@ pub view Help(on.close) {
       "Work out who slept where, and which rooms were vacant. Exactly one plan fits the clerk's list "
       "and what the guests remember, and nobody lies."
     </p>
-    <MergeDiagram line={example} first={:left} left_size={2}/>
+    <MergeDiagram below={example} first={:left} left_size={2}/>
     <ul>
       <li><b>"Place a guest"</b> " by choosing them and then a door, or by dragging."</li>
       <li>

@@ -1,7 +1,8 @@
 // Each flight of stairs is a button, which offers to deal the queue below it back to its two sides.
+// The page's words for that are "Send the queue back up".
 import icons { Icon }
 import widgets/dialog
-import ../rules/unshuffle
+import ../rules/dealing
 import ../rules/wings { Side }
 import ../state/game
 import ../state/hand
@@ -33,20 +34,20 @@ pub view StairsButton(landing: Int) {
       on.close={@is_open = false}
     >
       <h2>{title}</h2>
-      <Splitter landing={landing} on.close={@is_open = false}/>
+      <DealForm landing={landing} on.close={@is_open = false}/>
     </dialog.Dialog>
   }
 }
 
-view Splitter(landing: Int, on.close) {
+view DealForm(landing: Int, on.close) {
   var choice: Int? = none
-  live line = unshuffle.line(game.clues, game.sheet, landing)
-  live sizes = unshuffle.left_sizes(game.clues, landing, @line.size)
+  live below = dealing.queue_below(game.clues, game.sheet, landing)
+  live sizes = dealing.left_sizes(game.clues, landing, @below.size)
   live left_size = @sizes.first_where(size => size == @choice) else @sizes[@sizes.size / 2]
 
   fn pencil_in() {
     (clues, size) = (game.clues, @left_size)
-    game.change_marks(sheet => unshuffle.send_up(clues, edit sheet, landing, size))
+    game.change_marks(sheet => dealing.deal(clues, edit sheet, landing, size))
     on.close()
   }
 
@@ -58,17 +59,17 @@ view Splitter(landing: Int, on.close) {
         aria-pressed={size == @left_size}
         on.click={@choice = size}
       >
-        "{size} left, {@line.size - size} right"
+        "{size} left, {@below.size - size} right"
       </button>
     }
   </div>
   <MergeDiagram
-    line={@line}
+    below={@below}
     first={game.clues.hotel.landings[landing].first}
     left_size={@left_size}
   />
   <p class="muted">
-    if landing != game.clues.hotel.street() and @line.has(none) {
+    if landing != game.clues.hotel.street() and @below.has(none) {
       "A blank place counts as someone unknown. If this queue was shorter, cross out its last places first. "
     }
     "Guests already in a corridor stay put if its queue can fit around them all, and the rest take the nearest rooms that keep the order. "

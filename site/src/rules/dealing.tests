@@ -20,8 +20,8 @@ test "with the vacancies marked, the right splits deal everyone home, over any w
 
   for landing, stairs in reverse clues.hotel.landings {
     from_left = spots.along(clues, stairs.left).count(spot => spot.truth(drill) != :nobody)
-    expect left_sizes(clues, landing, line(clues, sheet, landing).size).has(from_left)
-    send_up(clues, edit sheet, landing, from_left)
+    expect left_sizes(clues, landing, queue_below(clues, sheet, landing).size).has(from_left)
+    deal(clues, edit sheet, landing, from_left)
   }
 
   for spot in spots.all(clues) { expect sheet.shown(clues, spot) == spot.truth(drill) }
@@ -36,8 +36,8 @@ test "dealing clears old guesses from the two sides, and leaves the floors above
   sheet.put(:queue(0, 1), :nobody)
 
   // The Rose Landing gets a smudge, Cleo, another smudge and Dev.
-  send_up(clues, edit sheet, clues.hotel.street(), 2)
-  expect line(clues, sheet, 0) == [none, :cleo, none, :dev]
+  deal(clues, edit sheet, clues.hotel.street(), 2)
+  expect queue_below(clues, sheet, 0) == [none, :cleo, none, :dev]
   expect sheet.plan(clues) == [:ada, :basil, none, none, none, none, none, :dev]
 }
 
@@ -63,7 +63,7 @@ test "with the vacancies marked, a right split loses no right mark, and adds no 
   before = copy sheet.marks
   landing = rng.below(clues.hotel.landings.size)
   left = spots.along(clues, clues.hotel.landings[landing].left)
-  send_up(clues, edit sheet, landing, left.count(spot => spot.truth(drill) != :nobody))
+  deal(clues, edit sheet, landing, left.count(spot => spot.truth(drill) != :nobody))
   for spot, mark in before { expect sheet.marks.get(spot) == mark }
   for spot, mark in sheet.marks { expect mark == spot.truth(drill) }
 }
@@ -84,7 +84,7 @@ test "under any split, a vacancy is given up only to someone who needs the room"
 
   (stairs, size) = (clues.hotel.landings[landing], drill.queues[landing].size)
   from_left = rng.choice(left_sizes(clues, landing, size)) else panic("there's no split")
-  send_up(clues, edit sheet, landing, from_left)
+  deal(clues, edit sheet, landing, from_left)
   for (side, arrivals) in [(stairs.left, from_left), (stairs.right, size - from_left)] {
     places = spots.along(clues, side)
     is_short = places.count(spot => not crossed.has(spot)) < arrivals
@@ -112,24 +112,24 @@ test "on a sheet with no wrong marks, a true split moves no mark and rubs none o
 
     before = copy sheet.marks
     from_left = spots.along(clues, stairs.left).count(spot => spot.truth(drill) != :nobody)
-    send_up(clues, edit sheet, landing, from_left)
+    deal(clues, edit sheet, landing, from_left)
     for spot, mark in before { expect sheet.marks.get(spot) == mark }
   }
 }
 
-// What a corridor should hold once `queue` is dealt into it, found by trying every set of rooms.
-fn dealt_slowly(held: [Mark?], queue: [Guest?], merged: [Guest?]) -> List<Mark?> {
+// What a corridor should hold once `share` is dealt into it, found by trying every set of rooms.
+fn dealt_slowly(held: [Mark?], share: [Guest?], below: [Guest?]) -> List<Mark?> {
   rooms = List.filled_by(held.size, room => room)
   sleepers: List<Guest?> = held.map(it => if it is some(:guest(guest)) { guest } else { none })
   choices = List
     .filled_by(1 << held.size, bits => rooms.filter(room => (bits >> room) & 1 == 1))
-    .filter(it => it.size == queue.size)
+    .filter(it => it.size == share.size)
     .sorted()
 
-  // For each room, the places in the queue that its guest could have.
+  // For each room, the places in the share that its guest could have.
   places = sleepers.map(sleeper => {
-    List.filled_by(queue.size, at => at).filter(at => {
-      sleeper is not none and queue[at] == if merged.has(sleeper) { sleeper } else { none }
+    List.filled_by(share.size, at => at).filter(at => {
+      sleeper is not none and share[at] == if below.has(sleeper) { sleeper } else { none }
     })
   })
 
@@ -141,7 +141,7 @@ fn dealt_slowly(held: [Mark?], queue: [Guest?], merged: [Guest?]) -> List<Mark?>
   chosen = (around + open + choices)[0]
   rooms.map(room => {
     at = chosen.find(room) else return if held[room] == :nobody { held[room] } else { none }
-    if queue[at] is some(guest) { return some(Mark.guest(guest)) }
+    if share[at] is some(guest) { return some(Mark.guest(guest)) }
     if places[room].has(at) { held[room] } else { none }
   })
 }
@@ -159,16 +159,16 @@ test "under any split, on any sheet, each corridor is dealt as a search of all i
   }
 
   for landing, stairs in clues.hotel.landings {
-    merged = line(clues, sheet, landing)
-    for from_left in left_sizes(clues, landing, merged.size) {
+    below = queue_below(clues, sheet, landing)
+    for from_left in left_sizes(clues, landing, below.size) {
       var dealt = copy sheet
-      send_up(clues, edit dealt, landing, from_left)
-      (left, right) = wings.send_back(merged, stairs.first, from_left)
-      for (side, queue) in [(stairs.left, left), (stairs.right, right)] {
+      deal(clues, edit dealt, landing, from_left)
+      (left, right) = wings.unmerge(below, stairs.first, from_left)
+      for (side, share) in [(stairs.left, left), (stairs.right, right)] {
         if side is :landing(_) { continue }
         rooms = spots.along(clues, side)
         held: List<Mark?> = rooms.map(spot => sheet.marks.get(spot))
-        expect rooms.map(spot => dealt.marks.get(spot)) == dealt_slowly(held, queue, merged)
+        expect rooms.map(spot => dealt.marks.get(spot)) == dealt_slowly(held, share, below)
       }
     }
   }
