@@ -34,33 +34,50 @@ pub fn deal(clues: Clues, edit sheet: Sheet, landing: Int, left_size: Int) {
   stairs = clues.hotel.landings[landing]
   below = queue_below(clues, sheet, landing)
   (left, right) = wings.unmerge(below, stairs.first, left_size)
-  fill(clues, edit sheet, stairs.left, left, below)
-  fill(clues, edit sheet, stairs.right, right, below)
-}
-
-fn fill(clues: Clues, edit sheet: Sheet, source: Source, share: [Guest?], below: [Guest?]) {
-  places = spots.along(clues, source)
-  uncrossed = places.filter(spot => sheet.marks.get(spot) != :nobody)
-
-  // A corridor keeps the player's vacancies, as long as they leave enough rooms.
-  usable = if source is :corridor(_) and uncrossed.size >= share.size {
-    in_dealing_order(clues, sheet, uncrossed, share, below)
-  } else {
-    places
-  }
-
-  for at, spot in usable {
-    if share.get(at) is some(some(guest)) {
-      sheet.put(spot, :guest(guest))
-    } else if at < share.size {
-      could_be_them = sheet.guest_at(clues, spot) is some(guess) and could_be(guess, none, below)
-      if not could_be_them { sheet.rub_out(spot) }
-    } else if source is :landing(_) {
-      sheet.put(spot, :nobody)
-    } else if uncrossed.has(spot) {
-      sheet.rub_out(spot)
+  for (side, share) in [(stairs.left, left), (stairs.right, right)] {
+    match side {
+      :landing(_) => fill_landing(clues, edit sheet, side, share, below)
+      :corridor(_) => fill_corridor(clues, edit sheet, side, share, below)
     }
   }
+}
+
+// A landing's share takes its first places, and the rest are crossed out.
+fn fill_landing(clues: Clues, edit sheet: Sheet, side: Source, share: [Guest?], below: [Guest?]) {
+  for at, place in spots.along(clues, side) {
+    if at < share.size {
+      pencil_in(clues, edit sheet, place, share[at], below)
+    } else {
+      sheet.put(place, :nobody)
+    }
+  }
+}
+
+// A corridor keeps the player's vacancies, as long as they leave enough rooms. Any other room that
+// its share doesn't take is left blank.
+fn fill_corridor(clues: Clues, edit sheet: Sheet, side: Source, share: [Guest?], below: [Guest?]) {
+  rooms = spots.along(clues, side)
+  uncrossed = rooms.filter(room => sheet.marks.get(room) != :nobody)
+  usable = if uncrossed.size >= share.size {
+    in_dealing_order(clues, sheet, uncrossed, share, below)
+  } else {
+    rooms
+  }
+
+  for at, room in usable {
+    if at < share.size {
+      pencil_in(clues, edit sheet, room, share[at], below)
+    } else if uncrossed.has(room) {
+      sheet.rub_out(room)
+    }
+  }
+}
+
+// Someone unknown leaves a guess who could be them, and otherwise a blank.
+fn pencil_in(clues: Clues, edit sheet: Sheet, spot: Spot, member: Guest?, below: [Guest?]) {
+  if member is some(guest) { return sheet.put(spot, :guest(guest)) }
+  could_be_them = sheet.guest_at(clues, spot) is some(guess) and could_be(guess, none, below)
+  if not could_be_them { sheet.rub_out(spot) }
 }
 
 // Someone unknown could be anyone who has no other place in the queue below.
