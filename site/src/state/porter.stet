@@ -1,13 +1,20 @@
 // The porter, who gives hints.
+import page
 import ../rules/hints { Hint, Reason }
 import ../rules/sheet { Sheet }
 import ../rules/spots { Spot }
 import ./game
 import ./hand
+import ./presses
 import ./saving
 
 // What a screen reader is told at each spot or statement of a hint.
 pub const pointing = "The porter means this."
+
+// The desk gives these ids to "Ask the porter", and to the row of a hint's buttons. `ask` finds
+// them by those.
+pub const ask_id = "ask"
+pub const replies_id = "replies"
 
 var given: Hint? = none
 var sheet_when_asked = Sheet()
@@ -30,6 +37,11 @@ live has_lost_a_mark =
   @sheet_when_asked.marks.any((spot, mark) => game.sheet.marks.get(spot) != mark)
 
 pub fn ask() {
+  // Finding a hint can take a second, and "Show me" may appear where this button was. Rule 16 in
+  // README.md depends on dropping an impatient second press, which would otherwise choose it.
+  button = page.rect("#{ask_id}") else panic("it has just been pressed")
+  presses.wait_for_hint(button, replies_id)
+
   hand.let_go()
   asked_at = Clock.monotonic()
   @given = hints.advise(game.puzzle, game.sheet, game.notes)

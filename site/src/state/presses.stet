@@ -19,27 +19,28 @@ task time_new_night {
   @night_drawn_at = now()
 }
 
-// Where "Ask the porter" was, and when his hint appeared, which is none until it has.
-data Asking { button: page.Rect, answered_at: F64? }
+// Where "Ask the porter" was, the id of what will hold his hint's buttons, and when the hint
+// appeared, which is none until it has.
+data Asking { button: page.Rect, replies_id: Text, answered_at: F64? }
 var asking: Asking? = none
 
-pub action wait_for_hint(button: page.Rect) {
+pub action wait_for_hint(button: page.Rect, replies_id: Text) {
   restart if running
 
-  @asking = Asking { button, answered_at: none }
+  @asking = Asking { button, replies_id, answered_at: none }
 
   // A frame is painted after its own code has run.
   if Window.is_visible() { _ = await Window.next_frame() }
   await sleep(0s)
-  @asking = Asking { button, answered_at: now() }
+  @asking = Asking { button, replies_id, answered_at: now() }
 }
 
 // A hint can scroll the page, so a second press on that button may land on anything.
 fn jumps_the_hint(event: browser.PointerEvent, begun_at: F64) -> Bool {
-  Asking { button, answered_at } = @asking else return false
+  Asking { button, replies_id, answered_at } = @asking else return false
   if answered_at is some(moment) and begun_at >= moment { return false }
   button.overlaps(page.Rect { x: event.client_x, y: event.client_y, width: 1.0, height: 1.0 })
-    or event.target_element?.closest(".advice") is not none
+    or event.target_element?.closest("#{replies_id}") is not none
 }
 
 fn drop_if_early(event: browser.PointerEvent, begun_at: F64) {

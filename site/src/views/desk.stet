@@ -1,12 +1,10 @@
 // The bar under the picture, which says what to do next and has the buttons for it.
 import icons { Icon }
-import page
 import widgets/dialog
 import ../rules/hints { Hint }
 import ../state/game
 import ../state/hand { Held }
 import ../state/porter
-import ../state/presses
 import ../state/replay
 import ./figure { Face }
 import ./replay_controls { ReplayControls }
@@ -96,7 +94,7 @@ view Advice(hint: Hint) {
     }
     {hint.words()}
   </p>
-  <div class="row advice">
+  <div class="row" id={porter.replies_id}>
     <button on.click={porter.accept()}>
       if hint.reason is :follows_from(_) { "Show me" } else { "Rub out" }
     </button>
@@ -122,18 +120,18 @@ view Working() {
     >
       <Icon name={icons.eraser}/>
     </button>
-    <button id="ask" aria-label="Ask the porter" data-tip="Get a hint" on.click={ask_porter()}>
+    <button
+      id={porter.ask_id}
+      aria-label="Ask the porter"
+      data-tip="Get a hint"
+      on.click={porter.ask()}
+    >
       <Icon name={icons.concierge_bell}/><span class="wide-only">"Ask the porter"</span>
     </button>
     <button class="alarm" disabled={game.homeless > 0} on.click={replay.start()}>
       <Icon name={icons.bell_ring}/>"Sound the alarm"
     </button>
   </div>
-}
-
-fn ask_porter() {
-  presses.wait_for_hint(page.rect("#ask") else panic("it has just been pressed"))
-  porter.ask()
 }
 
 action ask_to_clear() {
