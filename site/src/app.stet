@@ -4,7 +4,7 @@ import widgets/tooltips
 import ./state/game
 import ./state/keys
 import ./state/replay
-import ./views/carrying { CarriedGuest }
+import ./views/carried_guest { CarriedGuest }
 import ./views/desk { Desk }
 import ./views/finale { Onward }
 import ./views/masthead { Masthead }

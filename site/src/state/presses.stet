@@ -1,8 +1,8 @@
 // Drops a press that was begun before the player could see what it lands on. A busy page gets its
-// presses late, so this goes by when each was made, and not by when it arrives.
+// presses late, so this goes by when each was made, and not by when it arrives. `travel` starts the
+// wait for a new night, and `porter` the wait for a hint.
 import browser
 import page
-import ./game
 
 // By the clock that stamps events. In a page test, that isn't the page's own.
 fn now() -> F64 { Event("now").time_stamp }
@@ -12,8 +12,8 @@ var pointer_down_at: F64? = none
 
 var night_drawn_at = 0.0
 
-task time_new_night {
-  restart on game.night
+pub action wait_for_night() {
+  restart if running
 
   await next_draw()
   @night_drawn_at = now()

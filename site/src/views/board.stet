@@ -3,11 +3,11 @@ import ../rules/guests { Guest }
 import ../rules/notes { Note }
 import ../rules/spots { Mark, Spot }
 import ../scene/layout { road_y }
+import ../state/carrying
 import ../state/game
 import ../state/hand { Held }
 import ../state/keys
 import ../state/porter
-import ./carrying
 import ./deal_dialog { StairsButton }
 import ./figure { Figure }
 import ./fittings { Door, Outline }

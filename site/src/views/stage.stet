@@ -1,10 +1,10 @@
 // The picture of the hotel.
 import page
+import ../state/carrying
 import ../state/game
 import ../state/replay
 import ./board { Board }
 import ./building { Building }
-import ./carrying
 import ./finale { Fireworks }
 import ./procession { Procession }
 import ./scenery { Scenery }

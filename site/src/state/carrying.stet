@@ -2,9 +2,8 @@
 import page
 import extra/sortable/dragging
 import ../rules/spots { Spot }
-import ../state/game
-import ../state/hand { Held }
-import ./figure { Portrait }
+import ./game
+import ./hand { Held }
 
 live drag = dragging.drag<Held>(
   on.lift: hand.pick_up(value.guest, value.from),
@@ -14,14 +13,12 @@ live drag = dragging.drag<Held>(
 )
 
 pub live is_carrying = @drag.is_lifted
+pub live pointer = @drag.pointer
 
 pub fn begin(held: Held, event: PointerEvent) { @drag.begin(held, event.handle) }
 
-task end_with_the_night {
-  restart on game.night
-
-  @drag.stop()
-}
+// Ends a drag, or a press that might become one. `travel` does this when the night changes.
+pub fn stop() { @drag.stop() }
 
 fn spot_under_pointer() -> Spot? {
   picture = try page.rect("#scene")
@@ -29,12 +26,4 @@ fn spot_under_pointer() -> Spot? {
   x = try ((@drag.pointer.x - picture.x) * scale).to_int()
   y = try ((@drag.pointer.y - picture.y) * scale).to_int()
   game.scene.spot_at(game.frame.left + x, game.frame.top + y)
-}
-
-pub view CarriedGuest() {
-  if @drag.is_lifted and hand.held is some(held) {
-    <div class="carried" style.left="{@drag.pointer.x}px" style.top="{@drag.pointer.y}px">
-      <Portrait guest={held.guest}/>
-    </div>
-  }
 }
