@@ -13,7 +13,6 @@ test "the address picks the puzzle, and an unknown hotel gets the first" {
 }
 
 test "an address with a known hotel but no valid night opens that hotel" {
-  set_time_limit(120s)
   tab = open_tab(
     each(
       "/?hotel=gables",

@@ -1,4 +1,8 @@
 // Steps that the page tests share.
+//
+// Each run of a test gets 30 seconds, and the page's own work counts. A test that takes over a few
+// seconds here, as by setting a large puzzle or loading many pages, could pass that on a slow or
+// busy machine. So it begins with `set_time_limit(120s)`, which Stet won't take from a helper.
 import test_tabs { BrowserTab, css, open_blank_tab }
 import ./rules/puzzle { Puzzle }
 

@@ -44,7 +44,6 @@ fn leave_slippers_filled(tab: BrowserTab) {
 }
 
 test "a guest who's held while the night changes isn't carried into it" {
-  set_time_limit(120s)
   tab = open_blank_tab()
   leave_slippers_filled(tab)
   (guest, room) = each(

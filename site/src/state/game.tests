@@ -7,7 +7,6 @@ import ../playing {
 with test_tabs
 
 test "rubbing out everything asks first, takes the ticks too, and is one step to undo" {
-  set_time_limit(120s)
   tab = open_tab(seagull)
   place(tab, "Dev", "Room 201")
   tick(tab, 1)
@@ -22,7 +21,6 @@ test "rubbing out everything asks first, takes the ticks too, and is one step to
 }
 
 test "ticks alone can be rubbed out, and each Undo brings back those of its own step" {
-  set_time_limit(120s)
   tab = open_tab(seagull)
   for row in [1, 2] { tick(tab, row) }
   rub_out_everything(tab)
@@ -140,7 +138,6 @@ test "rubbing out everything takes hidden notes too, and one Undo brings all bac
 }
 
 test "rubbing out everything is saved, notes and all, and so is undoing it" {
-  set_time_limit(120s)
   tab = open_tab(seagull)
   place(tab, "Dev", "Room 201")
   note(tab, "Room 202", "h")

@@ -6,7 +6,6 @@ import ../playing {
 with test_tabs
 
 test "pressing a spot steps the note on the guest in hand, who stays there" {
-  set_time_limit(120s)
   tab = open_tab(seagull)
   tab.click("Notes")
   for title in ["Street 1", "Room 202", "Room 204", "Room 102", "Room 102"] {
@@ -29,7 +28,6 @@ test "pressing a spot steps the note on the guest in hand, who stays there" {
 }
 
 test "notes are typed, a smudge takes only unlisted guests, and Delete is one step" {
-  set_time_limit(120s)
   tab = open_tab(seagull)
   type_on(tab, "Room 203", "nkkxeaa")
   all_four = "Room 203: blank, maybe Edith, maybe vacant, not Ada, not Kofi"
@@ -79,7 +77,6 @@ test "while noting, a press, a drop or Delete on a mark leaves it, and the bar s
 }
 
 test "dropping a dragged guest steps their note" {
-  set_time_limit(120s)
   tab = open_tab(seagull)
   tab.click("Notes")
   for left in ["blank, maybe Hana", "blank, not Hana", "blank"] {
@@ -89,7 +86,6 @@ test "dropping a dragged guest steps their note" {
 }
 
 test "noting is switched with a guest in hand, and is off when a night opens" {
-  set_time_limit(120s)
   tab = open_tab(seagull)
   tab.click(spot("Street 1"))
   key: Text = each("n", "shift+n")
@@ -107,7 +103,6 @@ test "noting is switched with a guest in hand, and is off when a night opens" {
 }
 
 test "a deal ignores notes, and keeps them" {
-  set_time_limit(120s)
   tab = open_tab(seagull)
   note(tab, "Room 203", "ee")
   note(tab, "Room 204", "e")

@@ -182,7 +182,6 @@ test "the porter takes wrong marks first, then wrong notes, and then gives his u
 }
 
 test "wrong notes spoil neither a right plan nor its replay" {
-  set_time_limit(120s)
   tab = open_tab(seagull)
   note(tab, "Room 204", "ee")
   note(tab, "Room 205", "xx")
@@ -202,7 +201,6 @@ test "wrong notes spoil neither a right plan nor its replay" {
 }
 
 test "a spot stops glowing once its wrong note is gone or hidden, and a hidden one is kept" {
-  set_time_limit(120s)
   tab = open_tab(seagull)
   note(tab, "Room 204", "ee")
   note(tab, "Room 205", "xx")
@@ -228,7 +226,6 @@ test "a spot stops glowing once its wrong note is gone or hidden, and a hidden o
 }
 
 test "the porter ignores a hidden note, and leaves when the last wrong one goes" {
-  set_time_limit(120s)
   tab = open_tab(seagull)
   note(tab, "Room 204", "ee")
   note(tab, "Room 205", "xx")
@@ -259,7 +256,6 @@ test "a screen reader is told which marks are wrong, until the porter is thanked
 }
 
 test "a screen reader is told which spots and which statement a hint means, as it shrinks" {
-  set_time_limit(120s)
   tab = open_tab(seagull)
   note(tab, "Room 201", "dhh")
   place(tab, "Edith", "Rose Landing 1")

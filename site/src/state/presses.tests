@@ -7,7 +7,6 @@ with test_tabs
 type Press = click | click_then_drag | drag | tap | rest_then_drag | lift_then_drag
 
 test "whatever is being pressed when the night changes, letting go changes nothing" {
-  set_time_limit(120s)
   (target, press) = each(
     (spot("Street 4"), Press.click_then_drag),
     (spot("Street 4"), Press.drag),

@@ -50,7 +50,6 @@ const bad_entries: List<Text> = [
 ]
 
 test "bad entries of any kind, in any part of a save, cost no other night anything" {
-  set_time_limit(120s)
   damaged = save_with(bad_entries.join(","), each(1..sound_parts.size))
   tab = open_with(damaged, "/")
   expect tab.address() == "/?hotel=slippers&night=2" and shown(tab, "Room", [103]) == "vacant"
@@ -82,7 +81,6 @@ test "whatever JSON is put among a save's entries, all the others are read" (
 }
 
 test "a part of a save that's unreadable as a whole costs none of the others" {
-  set_time_limit(120s)
   var parts = copy sound_parts
   lost = parts.remove(each(0..parts.size))
   tab = open_with(save_of(parts + [lost.cut(':').0 + ":7"]), "/?hotel=slippers&night=2")
@@ -90,7 +88,6 @@ test "a part of a save that's unreadable as a whole costs none of the others" {
 }
 
 test "text that's wholly unreadable starts the player afresh, with the same notice" {
-  set_time_limit(120s)
   damaged: Text = each("", "[1]", save_of(sound_parts).first_bytes(150))
   tab = open_with(damaged, "/")
   expect tab.address() == "/?hotel=slippers&night=1" and stored_register(tab) == Register {}

@@ -43,7 +43,6 @@ test "all that a player makes stays with its own night, however they leave and c
 }
 
 test "hidden notes outlast a reload, and show again when the mark goes" {
-  set_time_limit(120s)
   tab = open_tab(seagull)
   for (title, letters) in [("Room 202", "eh"), ("Room 204", "ekk"), ("Rose Landing 1", "e")] {
     note(tab, title, letters)
@@ -167,7 +166,6 @@ test "a tab that missed another's save doesn't write over it" {
 }
 
 test "however a tab that missed a save changes its marks, both tabs' work is shown and kept" {
-  set_time_limit(120s)
   tab = open_tab(seagull)
   make_a_start(tab)
   behind_its_back(tab, other => {
@@ -195,7 +193,6 @@ test "a guest whom two tabs put in different rooms has just the later one" {
 }
 
 test "a tab that missed a save keeps the other's changes to notes, even on the same spot" {
-  set_time_limit(120s)
   tab = open_tab(seagull)
   note(tab, "Room 202", "abd")
   behind_its_back(tab, other => note(other, "Room 202", "abbh"))
@@ -212,7 +209,6 @@ test "a tab that missed a save keeps the other's changes to notes, even on the s
 }
 
 test "no change to the marks touches a note, in this tab or in one that it hasn't heard from" {
-  set_time_limit(120s)
   tab = open_tab(seagull)
   for title in ["Room 201", "Room 203", "Room 101", "Rose Landing 1"] { note(tab, title, "e") }
   make_a_start(tab)

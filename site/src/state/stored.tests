@@ -6,7 +6,6 @@ import ./sample_saves { notice, save_of, save_with, sound_parts, tallies }
 with test_tabs
 
 test "a bad entry that arrives while the page is open costs nothing else, heard or not" {
-  set_time_limit(120s)
   tab = open_with(save_of(sound_parts), "/")
   expect not tab.is_visible(notice)
   is_heard = each(true, false)

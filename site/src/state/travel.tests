@@ -28,7 +28,6 @@ fn Route.follow(self, tab: BrowserTab) {
 
 // A tab that has been busy setting a puzzle may hold an old copy of the save.
 test "however a night is opened, it's remembered, and the saved work isn't written" {
-  set_time_limit(120s)
   tab = open_with("\{}", "/")
   choose(tab, "seagull")
   house(tab, true_rooms)

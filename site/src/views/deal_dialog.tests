@@ -66,7 +66,6 @@ fn pencil_landing(tab: BrowserTab, initials: Str) {
 }
 
 test "the true split leaves Edith in her room, whether or not she's on the landing" {
-  set_time_limit(120s)
   tab = open_tab(seagull)
   pencil_landing(tab, each("ehd", " hd"))
   place(tab, "Edith", "Room 204")
@@ -75,7 +74,6 @@ test "the true split leaves Edith in her room, whether or not she's on the landi
 }
 
 test "a queue is dealt around a guest, unless it can't fit" {
-  set_time_limit(120s)
   (name, room, dealt) = each(
     ("Edith", 204, "blank Hana blank Edith Dev"),
     ("Dev", 205, "blank Hana Edith blank Dev"),

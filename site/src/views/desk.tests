@@ -23,7 +23,6 @@ test "a guest can't be rubbed out of a room that another tab has given to someon
 }
 
 test "however the marks change, the desk then says what it would of a fresh visit" {
-  set_time_limit(120s)
   tab = open_tab(seagull)
   make_a_start(tab)
   tab.click(spot("Street 3"))
@@ -43,7 +42,6 @@ test "a refused move is explained while a hint is up" {
 }
 
 test "each refusal is given in the same words with either kind of hint, and the hint stays" {
-  set_time_limit(120s)
   tab = open_tab(seagull)
   if each(false, true) { tab.click(spot("Room 201")) }
   for key in ["a", "x"] {
@@ -58,7 +56,6 @@ test "each refusal is given in the same words with either kind of hint, and the 
 }
 
 test "Undo and Redo stay in reach while a guest is in hand or a hint shows" {
-  set_time_limit(120s)
   tab = open_tab(seagull)
   make_a_start(tab)
   tab.click(each("Unlisted: Hana", "Ask the porter"))
@@ -68,7 +65,6 @@ test "Undo and Redo stay in reach while a guest is in hand or a hint shows" {
 }
 
 test "the bar's buttons share a line, and Notes keeps its place, whatever the bar shows" {
-  set_time_limit(120s)
   tab = open_blank_tab()
   tab.add_touch_screen()
   tab.resize(each(360, 390, 600, 970, 1280), 800)

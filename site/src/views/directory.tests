@@ -73,7 +73,6 @@ test "the cards are in the round's order" {
 }
 
 test "at 1280 by 800, all seven cards and both buttons show without scrolling" {
-  set_time_limit(120s)
   tab = open_directory(each(false, true), 1280)
   (frame, boxes) = (tab.bounding_box(css("dialog")), tab.bounding_boxes(css(choices)))
   expect boxes.size == 9 and frame.y >= 0.0 and frame.y + frame.height <= 800.0
@@ -83,7 +82,6 @@ test "at 1280 by 800, all seven cards and both buttons show without scrolling" {
 }
 
 test "on a phone, each card and button can be reached without scrolling sideways" {
-  set_time_limit(120s)
   tab = open_directory(each(false, true), 390)
   boxes = tab.bounding_boxes(css(choices))
   expect boxes.size == 9 and boxes.all(box => box.x >= 0.0 and box.x + box.width <= 390.0)

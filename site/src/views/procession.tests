@@ -85,7 +85,6 @@ fn position(tab: BrowserTab, name: Str) -> Text? {
 }
 
 test "under any plan, a place shows the list's name until someone arrives, and then theirs" {
-  set_time_limit(120s)
   var rng = random.new(each(0..4))
   tab = open_tab(seagull)
   house(tab, rng.sample([101, 102, 103, 201, 202, 203, 204, 205], 6))

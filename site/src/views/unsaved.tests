@@ -22,7 +22,6 @@ fn run_out_of_room(tab: BrowserTab) {
 }
 
 test "a tab says that work is unsaved until it has been saved" {
-  set_time_limit(120s)
   tab = open_tab(seagull)
   run_out_of_room(tab)
   place(tab, "Basil", "Room 103")
