@@ -3,6 +3,7 @@ import ../playing { house, house_slippers, run_drill, seagull, spot, status, tru
 
 with test_tabs
 
+// README.md reasons its way through this night.
 test "the first puzzle can be solved from what the page says" {
   tab = open_tab("/")
   expect tab.texts(css(".roll li")) == ["Hana", "Gus", "Felix", "June", "Smudged"]
@@ -12,12 +13,11 @@ test "the first puzzle can be solved from what the page says" {
     "June: Gus was right next door. I heard every snore.",
   ]
 
-  // The right has the first, third and fifth. Gus is between June and the vacancy, and ahead of
-  // her.
   house_slippers(tab)
   tab.press_in(spot("Room 103"), "x")
   run_drill(tab)
   expect status(tab).starts_with("All present and correct!")
+  expect tab.texts(css(".stamp")) == ["All accounted for"]
 }
 
 test "a statement stays ticked off through a replay" {
