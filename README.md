@@ -71,8 +71,8 @@ hotels of any shape that have stairs, and the files that are named have the clai
 - **A note** shows just when no mark hides it. It steps from none to "maybe", to "not" and back, and
   changes no other. A hidden one can't be stepped, and clearing its spot keeps it (`notes.stet`).
 - **Dealing** splits a queue into two that merge back into it, and offers just the splits that there's
-  room for. If one can fit around a corridor's guests without moving them, a way is found
-  (`wings.stet`, `dealing.stet`). The rest of dealing is only tested.
+  room for. If a side's queue can fit in order around a corridor's guests without moving them, a way is
+  found (`wings.stet`, `dealing.stet`). The rest of dealing is only tested.
 - **Combining two tabs' work** makes one's change and keeps the other's marks and notes, except that a
   guest who's moved leaves their old spot (`sheet.stet`, `notes.stet`).
 - **The begun night that a hotel reopens** is the last in the save's order of changes, or the lowest if
@@ -86,8 +86,9 @@ which is only tested.
 
 ## What's only tested
 
-Everything else is only tested. That includes whether the page gives the proved code the right values,
-shows its answers and saves your work, and whether a smudge refuses a listed guest.
+Everything else is only tested, including rules 6 to 17 below, apart from what's named above. So is
+whether the page gives the proved code the right values, shows its answers and saves your work, and
+whether a smudge refuses a listed guest.
 
 - **A puzzle is found for each night that's tried,** and the porter always has a next step, with no
   statement to spare. Small puzzles are also solved by trying every guest in every room.
@@ -122,12 +123,14 @@ largest takes about a second to set.
 - **Rule 8.** A night's puzzle never changes, even if its hotel's place in the round does, since links
   and saved marks refer to it.
 - **Rule 17.** Only a night's own guests are ever in its marks and notes. When the night changes, any
-  press or drag ends and changes nothing, and so does a press that's made while it's still being set.
+  press or drag ends without changing anything. A press is also dropped if it's made while the new
+  night is still being set.
 
 A night is *begun* if it's unsolved, and has a mark, a note or a tick. A hotel reopens at the begun night
 that was changed last, or the lowest if an older save can't tell, or else at its first unsolved night.
 That goes for its card, its "On to" link and an address with no valid night, except that the open
-hotel's card keeps the open night while that's unsolved.
+hotel's card keeps the open night while that's unsolved. Each card names its night, and says if it's
+begun.
 
 In a replay, a guest who reaches the street stands over their own name, and the notebook shows whom the
 list expected. On a phone, a wide hotel scrolls sideways, with a cue where more is hidden. It scrolls to
@@ -135,8 +138,8 @@ a hint by itself, but not during a drag or a replay.
 
 ### Dealing
 
-Each side is dealt its *share* of the queue. A blank place is someone unknown, and leaves a guess who
-could be them, which is anyone with no other place in that queue.
+Each side is dealt its *share* of the queue. A blank place is someone unknown, who could be anyone with
+no other place in that queue. If you've penciled such a guest where they land, your guess stays.
 
 Guests already in a corridor stay put if its share can fit around them all, in order, in rooms that
 aren't marked vacant. The rest take the nearest rooms that keep the order, and anyone who can't be in
@@ -171,9 +174,10 @@ one that a press would step is always drawn. A replay shows none.
 
 ### The porter
 
-A "not" is wrong if it denies what's truly at its spot, which glows until that note is gone or hidden,
-or every guest has a room. A screen reader is told which spots and statements a hint means, as it
-changes and at each of them. In forced colors they're framed, and the hotel keeps its own colors.
+The porter ignores a "maybe" and a hidden note. A "not" is wrong if it denies what's truly at its spot,
+and he points to it until it's gone or hidden, or every guest has a room. A screen reader is told which
+spots and statements a hint means, as it changes and at each of them. In forced colors they're framed,
+and the hotel keeps its own colors.
 
 - **Rule 7.** What a hint names is enough to settle its spots. It's withdrawn if a mark that was there
   when it was given is changed or rubbed out, unless it's pointing out mistakes. Changing a note doesn't
@@ -236,9 +240,9 @@ and the page's layout are in site/style.css.
 In state/, `register` is a save's layout, `rescue` reads a damaged one, and `stored` keeps it in the
 browser. `saving` makes changes to it, and `reopening` chooses a night from it.
 
-A module's tests are beside it. `playing.tests` has the steps that the page tests share, and says why some
-have a time limit. The scripts in test/ drive the built site in Chromium, since a page test can't make a
-tab busy or force its colors.
+A module's tests are beside it. `playing.tests` has the steps that the page tests share, and says why
+some have a longer time limit. The scripts in test/ drive the built site in Chromium, since a page test
+can't make a tab busy or force its colors.
 
 The spec functions, `reader.tests`, `dealt_slowly` and `count_answers` repeat the code on purpose, so
 keep them apart from what they check. If a test of the published puzzles fails, mend the setter and not
